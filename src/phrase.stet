@@ -1,0 +1,141 @@
+// Rhythms, and the ways in which a drummer copies and tops one.
+import random { Rng }
+
+// Where on the thing a note lands, from the lowest sound to the highest.
+pub type Spot = belly | side | rim
+
+// How hard a note is played.
+pub table Force | strength: F64 {
+  ghost         | 0.3
+  tap           | 0.5
+  accent        | 0.8
+  slam          | 1.0
+}
+
+pub data Note { spot: Spot, force: Force }
+
+// A stretch of time that's cut into equal slots, each of which holds a note or a rest.
+pub type Phrase = List<Note?>
+
+pub fn note_count(phrase: [Note?]) -> Int { phrase.count(slot => slot is not none) }
+
+// Wherever `call` has a note, `answer` has one on the same spot.
+spec fn repeats(answer: [Note?], call: [Note?]) -> Bool {
+  answer.size >= call.size and every at in 0..call.size {
+    if call[at] is some(note) { answer[at] is some(echo) and echo.spot == note.spot }
+  }
+}
+
+// The phrase that starts the contest, which has nothing to copy.
+pub fn opening(slot_count: Int, slots_per_beat: Int, notes: Int, edit rng: Rng) -> Phrase {
+  var phrase: Phrase = List.filled(slot_count, none)
+  phrase[0] = Note { spot: :belly, force: :accent }
+  add_notes(edit phrase, slots_per_beat, notes - 1, edit rng)
+  phrase
+}
+
+// Tops a phrase by playing all of it, with more notes in its gaps, to make `notes` in all.
+pub fn embellish(call: [Note?], slots_per_beat: Int, notes: Int, edit rng: Rng) -> Phrase {
+  require note_count(call) < notes <= call.size
+
+  claim repeats(result, call)
+  claim note_count(result) > note_count(call)
+
+  // Slams are eased, which leaves the next `hammer` something to top.
+  var answer: Phrase = call.map(slot => slot.map(note => eased(note)))
+  add_notes(edit answer, slots_per_beat, notes - note_count(call), edit rng)
+  answer
+}
+
+fn eased(note: Note) -> Note {
+  if note.force is :slam { Note { ..note, force: :accent } } else { note }
+}
+
+// Tops a phrase that has grown too busy to add to, by picking out `notes` of its notes and slamming
+// them. They're the motif for the phrases that follow.
+pub fn hammer(call: [Note?], slots_per_beat: Int, notes: Int, edit rng: Rng) -> Phrase {
+  require 1 <= notes <= note_count(call)
+
+  claim repeats(call, result)
+  claim every slot in result {
+    if slot is some(note) { note.force is :slam }
+  }
+
+  var answer: Phrase = List.filled(call.size, none)
+  for _ in 0..notes {
+    at = pick_slot(call.size, edit rng, at => {
+      is_free = call[at] is not none and answer[at] is none
+      if is_free { appeal(answer, at, slots_per_beat) } else { 0.0 }
+    })
+
+    note = call[at] else panic("only a slot with a note has any appeal")
+    answer[at] = Note { ..note, force: :slam }
+  }
+
+  answer
+}
+
+// Tops a phrase by leaving no gaps at all. The call goes round and round in the roll's accents.
+pub fn roll(call: [Note?], slot_count: Int) -> Phrase {
+  require 1 <= call.size <= slot_count
+
+  claim repeats(result, call)
+  claim result.size == slot_count and every slot in result { slot is not none }
+
+  List.filled_by(slot_count, at => match call[at % call.size] {
+    some(note) => some(Note { ..note, force: :accent })
+    none => some(Note { spot: if at % 2 == 0 { :belly } else { :side }, force: :tap })
+  })
+}
+
+fn add_notes(edit phrase: Phrase, slots_per_beat: Int, count: Int, edit rng: Rng) {
+  claim repeats(phrase, old phrase)
+  claim if count >= 0 { note_count(phrase) == note_count(old phrase) + count }
+
+  for _ in 0..count {
+    at = pick_slot(phrase.size, edit rng, at => {
+      if phrase[at] is none { appeal(phrase, at, slots_per_beat) } else { 0.0 }
+    })
+
+    if phrase[at] is not none { panic("only an empty slot has any appeal") }
+    phrase[at] = new_note(note_value(at, slots_per_beat), edit rng)
+  }
+}
+
+fn pick_slot(slot_count: Int, edit rng: Rng, weight: fn(Int) -> F64) -> Int {
+  rng.weighted(List.filled_by(slot_count, weight)) else panic("a slot is left to pick")
+}
+
+// The longest kind of note that can start in a slot: 4 for a quarter note, 8 for an eighth, and so
+// on.
+fn note_value(at: Int, slots_per_beat: Int) -> Int { 4 * slots_per_beat / at.gcd(slots_per_beat) }
+
+// How much a drummer wants to put a note in a slot. The downbeat and the pulse come first. Anything
+// quicker than a sixteenth is only wanted between two notes, where it makes a run and not a
+// stumble, and runs gather toward the end of the phrase.
+fn appeal(phrase: [Note?], at: Int, slots_per_beat: Int) -> F64 {
+  if at == 0 { return 1e6 }
+  value = note_value(at, slots_per_beat)
+  if value <= 8 { return 16.0 }
+  if value == 16 { return 9.0 }
+
+  reach = at.gcd(slots_per_beat)
+  ends_phrase = at + reach >= phrase.size
+  is_between_notes =
+    phrase[at - reach] is not none and (ends_phrase or phrase[at + reach] is not none)
+  lateness = F64(at) / F64(phrase.size)
+  if is_between_notes { (1.0 + 9.0 * lateness * lateness) * 32.0 / F64(value) } else { 1e-4 }
+}
+
+// Notes on the pulse are low and firm, and those between are higher and lighter.
+fn new_note(value: Int, edit rng: Rng) -> Note {
+  (low, high) = if value <= 8 { (Spot.belly, Spot.side) } else { (Spot.side, Spot.rim) }
+  spot = if rng.chance(0.5) { low } else { high }
+  force: Force = match value {
+    4 => :accent
+    8 | 16 => if rng.chance(0.3) { :accent } else { :tap }
+    else => if rng.chance(0.5) { :tap } else { :ghost }
+  }
+
+  Note { spot, force }
+}

@@ -1,0 +1,53 @@
+type NoteCount = Int where 1 <= it <= 31
+
+fn rhythm(phrase: [Note?]) -> Text {
+  phrase
+    .map(slot => match slot?.force {
+      some(:slam) => "X"
+      some(:accent) => "x"
+      some(:tap | :ghost) => "o"
+      none => "."
+    })
+    .join("")
+}
+
+test "an opening starts on the downbeat" (seed: Int, notes: NoteCount) {
+  var rng = random.new(seed)
+  phrase = opening(32, 8, notes, edit rng)
+  expect phrase[0] is not none
+  expect note_count(phrase) == notes
+}
+
+test "a phrase can be embellished until it's full" (seed: Int) {
+  var rng = random.new(seed)
+  var call = opening(32, 8, 1, edit rng)
+  for notes in 2..=32 {
+    answer = embellish(call, 8, notes, edit rng)
+    expect note_count(answer) == notes
+    for at, slot in call {
+      if slot is not none { expect answer[at] == slot }
+    }
+
+    call = answer
+  }
+}
+
+test "hammering slams just the number of notes that was asked for" (seed: Int, notes: NoteCount) {
+  var rng = random.new(seed)
+  call = opening(32, 8, 31, edit rng)
+  answer = hammer(call, 8, notes, edit rng)
+  expect note_count(answer) == notes
+  expect rhythm(answer).count("X") == notes
+}
+
+test "the answer to a hammered phrase has no slams" (seed: Int) {
+  var rng = random.new(seed)
+  hammered = hammer(opening(32, 8, 20, edit rng), 8, 8, edit rng)
+  expect rhythm(embellish(hammered, 8, 10, edit rng)).count("X") == 0
+}
+
+test "a roll fills every gap, and keeps the call in its accents" {
+  note = Note { spot: :rim, force: :ghost }
+  call: Phrase = [note, none, none, note]
+  expect rhythm(roll(call, 10)) == "xooxxooxxo"
+}
