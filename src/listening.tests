@@ -1,12 +1,8 @@
 // Measurements of sound, for the other modules' tests.
 import math { tau }
-import ./wav { Frame }
+import ./wav { Frame, frames_in }
 
 pub fn silence(seconds: F64) -> List<Frame> { List.filled(frames_in(seconds), Frame {}) }
-
-pub fn frames_in(seconds: F64) -> Int {
-  (seconds * 44_100.0).round().to_int() else panic("not a time")
-}
 
 pub fn left_ear(frames: [Frame]) -> List<F64> { frames.map(frame => frame.left) }
 pub fn right_ear(frames: [Frame]) -> List<F64> { frames.map(frame => frame.right) }

@@ -12,6 +12,10 @@ pub data Frame { left: F64 = 0.0, right: F64 = 0.0 }
 
 pub type FrameCount = Int where 0 <= it <= max_seconds * frames_per_second
 
+pub fn frames_in(seconds: F64) -> Int {
+  (seconds * F64(frames_per_second)).round().to_int() else panic("a time is finite")
+}
+
 pub fn header(frame_count: FrameCount) -> List<u8> {
   claim result.size == 44
   claim result.le32(4) is some(rest_of_file) and rest_of_file == 36 + 4 * frame_count

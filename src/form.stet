@@ -1,0 +1,129 @@
+// How a contest's time is shared out: who has how many turns, and how busy each one is.
+//
+// After a moment of hum, the drummers trade bars in the climb, the right drummer rolls, and they
+// trade half bars in the comeback. The left drummer opens and closes both the climb and the
+// comeback, and ends with one more slam. The rest of the time is the teaspoon's.
+import ./wav
+
+// In beats per minute. Long before the fastest, strokes run together into a buzz.
+pub type Tempo = F64 where 1.0 <= it <= 1000.0, "must be from 1 to 1000 beats per minute"
+
+pub type Seconds = Int where 1 <= it <= wav.max_seconds
+
+const lead_in_seconds = 0.5
+const min_lap_seconds = 4.5
+
+// The dents are small, so a mug takes hundreds of blows. No hands could fit them in less time.
+const min_seconds = 20
+
+pub table Stage | beats_per_turn: Int | fewest_notes: Int | notes_added: Int {
+  climb         | 4                   | 8                 | 2
+  comeback      | 2                   | 6                 | 1
+}
+
+const min_turns = 3
+const min_roll_beats = 6
+const last_slam_beats = 1
+
+const min_beats =
+  min_turns * Stage.all.sum(stage => stage.beats_per_turn) + min_roll_beats + last_slam_beats
+
+// A rally is a run of turns that build on one motif. This is odd, so that the drummers take turns
+// at starting one.
+const longest_rally = 7
+
+// The roll fills every slot, so at a slow tempo the slots get finer, to keep it furious.
+const min_slots_per_second = 14.0
+
+pub data Turn { starts_rally: Bool, notes: Int }
+
+// What the doughnut's resistance asks of the form. The blows are the left drummer's.
+pub data Needs { climb_blows: Int, comeback_blows: Int, extra_roll_beats: Int }
+
+pub data Form {
+  tempo: Tempo,
+  slots_per_beat: Int,
+  climb: List<Turn>,
+  roll_beats: Int,
+  comeback: List<Turn>,
+}
+
+pub data TooShort { shortest: Int }
+
+pub fn shortest_seconds(tempo: Tempo) -> Int {
+  var seconds = min_seconds
+  while beats_in(seconds, tempo) < min_beats { seconds += 1 }
+  seconds
+}
+
+fn beats_in(seconds: Int, tempo: Tempo) -> Int {
+  beats = (F64(seconds) - lead_in_seconds - min_lap_seconds) * tempo / 60.0
+  beats.floor().to_int() else panic("the tempo and the length are in range")
+}
+
+pub fn plan(tempo: Tempo, seconds: Seconds, needs: Needs) -> Form {
+  shortest = shortest_seconds(tempo)
+  if seconds < shortest { fail TooShort { shortest } }
+
+  beats = beats_in(seconds, tempo)
+  least_roll = min_roll_beats + min(needs.extra_roll_beats, (beats - min_beats) / 16)
+  traded = beats - least_roll - last_slam_beats
+  climb_turns = max(odd_at_most(traded * 2 / 3 / Stage.climb.beats_per_turn), min_turns)
+  after_climb = traded - climb_turns * Stage.climb.beats_per_turn
+  comeback_turns = odd_at_most(after_climb / Stage.comeback.beats_per_turn)
+  spare_beats = after_climb - comeback_turns * Stage.comeback.beats_per_turn
+
+  climb = busy_enough(:climb, climb_turns, needs.climb_blows)
+  comeback = busy_enough(:comeback, comeback_turns, needs.comeback_blows)
+  var slots_per_beat = 8
+  while F64(slots_per_beat) * tempo / 60.0 < min_slots_per_second
+      or not (fits(:climb, climb, slots_per_beat) and fits(:comeback, comeback, slots_per_beat)) {
+    slots_per_beat *= 2
+  }
+
+  Form { tempo, slots_per_beat, climb, roll_beats: least_roll + spare_beats, comeback }
+}
+
+fn odd_at_most(count: Int) -> Int {
+  if count % 2 == 1 { count } else { count - 1 }
+}
+
+// Even the busiest phrase keeps a few rests, for the roll to fill.
+fn fits(stage: Stage, turns: [Turn], slots_per_beat: Int) -> Bool {
+  turns.all(turn => turn.notes <= stage.beats_per_turn * slots_per_beat * 7 / 8)
+}
+
+// With few turns to strike the blows in, each rally has to start out busier.
+fn busy_enough(stage: Stage, turn_count: Int, left_blows: Int) -> List<Turn> {
+  var floor = 0
+  loop {
+    turns = rallies(stage, turn_count, floor)
+    if left_notes(turns) >= left_blows { return turns }
+    floor += 1
+  }
+}
+
+fn left_notes(turns: [Turn]) -> Int { turns.chunks(2).map(pair => pair[0].notes).sum() }
+
+// Each turn in a rally has more notes than the last, and later rallies start a little busier.
+fn rallies(stage: Stage, turn_count: Int, floor: Int) -> List<Turn> {
+  rally_count = turn_count.ceil_div(longest_rally)
+  var turns = List<Turn>()
+  for rally in 0..rally_count {
+    first_notes = stage.fewest_notes + 3 * rally / rally_count * stage.notes_added
+    for place in 0..turn_count * (rally + 1) / rally_count - turns.size {
+      notes = max(first_notes + place * stage.notes_added, floor + place)
+      turns.push(Turn { starts_rally: place == 0, notes })
+    }
+  }
+
+  turns
+}
+
+pub fn Form.slots_in(self, stage: Stage) -> Int { stage.beats_per_turn * @slots_per_beat }
+
+// When a slot starts, counting from the first stroke's.
+pub fn Form.frame_of(self, slot: Int) -> Int {
+  seconds = lead_in_seconds + F64(slot) / F64(@slots_per_beat) * 60.0 / @tempo
+  wav.frames_in(seconds)
+}

@@ -1,0 +1,44 @@
+const needs = Needs { climb_blows: 120, comeback_blows: 60, extra_roll_beats: 2 }
+
+fn notes_of(turns: [Turn]) -> List<Int> { turns.map(turn => turn.notes) }
+
+test shortest_seconds {
+  132.0 => 20
+  60.0  => 30
+  1.0   => 1505
+}
+
+test "a length with no room for the contest is refused" {
+  expect plan(60.0, 29, needs) fails TooShort { shortest: 30 }
+  expect plan(60.0, 30, needs) succeeds
+}
+
+test "with time to spare, rallies build from sparse to busy" {
+  expect notes_of(rallies(:climb, 13, 0)) == [8, 10, 12, 14, 16, 18, 10, 12, 14, 16, 18, 20, 22]
+}
+
+test "with few turns, the phrases get busier" {
+  expect notes_of(busy_enough(:climb, 3, 100)) == [49, 50, 51]
+}
+
+test "slots are thirty-second notes, unless the tempo is slow" {
+  expect plan(132.0, 75, needs).slots_per_beat == 8
+  expect plan(60.0, 180, needs).slots_per_beat == 16
+}
+
+test "every form fills its time, and gives the left drummer the first and last turns" {
+  for tempo in [1.0, 33.3, 60.0, 104.0, 132.0, 240.0, 1000.0] {
+    shortest = shortest_seconds(tempo)
+    for seconds in shortest..shortest + 150 {
+      form = plan(tempo, seconds, needs)
+      for turns in [form.climb, form.comeback] { expect turns.size >= 3 and turns.size % 2 == 1 }
+
+      expect left_notes(form.climb) >= 120 and left_notes(form.comeback) >= 60
+      expect 6 <= form.roll_beats <= 11
+
+      beats = 4 * form.climb.size + form.roll_beats + 2 * form.comeback.size + 1
+      lap_frames = seconds * 44_100 - form.frame_of(beats * form.slots_per_beat)
+      expect wav.frames_in(4.5) <= lap_frames <= wav.frames_in(4.5 + 60.0 / tempo)
+    }
+  }
+}
