@@ -1,0 +1,127 @@
+// The duel, as a list of blows. Nothing here makes a sound.
+import random { Rng }
+import ./form { Form, Needs, Seconds, Stage, Tempo, Turn }
+import ./phrase { Note, Phrase }
+import ./shape { Act, Blow, Drummer, Landmark, Stroke, percent }
+import ./wav { FrameCount }
+
+pub type Stubbornness = Int where 0 <= it <= 10
+
+// The thing is a mug if it's past this shape when the drumming stops.
+pub const mug_line = 70 * percent
+
+const fresh_doughnut = percent
+
+pub type Contest {
+  pub readonly climb: Act,
+  pub readonly roll: Act,
+  pub readonly comeback: Act,
+  // When the drumming is over, and when the whole recording is.
+  pub readonly lap_start: Int,
+  pub readonly frame_count: FrameCount,
+}
+  // It starts as a doughnut, and each act carries on from the one before.
+  claim @climb.start <= percent and @roll.start == @climb.end and @comeback.start == @roll.end
+  // It has turned to china when the roll starts, and the roll pounds it exactly halfway back.
+  claim @roll.start > 70 * percent and 2 * @roll.end == @climb.start + @roll.start
+  // The mug always wins.
+  claim @comeback.end > 70 * percent
+
+pub fn Contest.blows(self) -> List<Blow> { @climb.blows + @roll.blows + @comeback.blows }
+
+// How close to a mug the left drummer gets before the roll.
+fn peak(stubbornness: Stubbornness) -> Landmark { (90 - stubbornness) * percent }
+
+fn final_shape(stubbornness: Stubbornness) -> Landmark {
+  mug_line + percent + (10 - stubbornness) * 27 * (percent / 10)
+}
+
+pub proof fn stubbornness_narrows_the_win(meeker: Stubbornness, firmer: Stubbornness) {
+  claim if meeker < firmer { final_shape(firmer) < final_shape(meeker) }
+}
+
+// How far one of the right drummer's blows takes the shape back, outside the roll.
+fn resistance(stubbornness: Stubbornness) -> Int { (5 + 4 * stubbornness) * (percent / 100) }
+
+// The left drummer needs more than the bare minimum, to make up for the right drummer's blows.
+fn blows_to_cover(distance: Int, stubbornness: Stubbornness) -> Int {
+  (distance * (130 + 4 * stubbornness) / 100).ceil_div(shape.max_dent)
+}
+
+pub fn compose(tempo: Tempo, seconds: Seconds, stubbornness: Stubbornness, seed: Int) -> Contest {
+  claim if succeeds { result.comeback.end == final_shape(stubbornness) }
+  claim if succeeds { result.frame_count == seconds * 44_100 }
+
+  high = peak(stubbornness)
+  halfway = (fresh_doughnut + high) / 2
+  finish = final_shape(stubbornness)
+  layout = form.plan(tempo, seconds, Needs {
+    climb_blows: blows_to_cover(high - fresh_doughnut, stubbornness),
+    comeback_blows: blows_to_cover(finish - halfway, stubbornness),
+    extra_roll_beats: stubbornness / 3,
+  })
+
+  var drummers = Drummers { layout, rng: random.new(seed) }
+  climb = drummers.trade(:climb, layout.climb)
+  roll = drummers.roll()
+  comeback = drummers.trade(:comeback, layout.comeback) + drummers.last_slam()
+  Contest {
+    climb: shape.strike_all(climb, fresh_doughnut, high, resistance(stubbornness)),
+    roll: shape.strike_all(roll, high, halfway, 0),
+    comeback: shape.strike_all(comeback, halfway, finish, resistance(stubbornness)),
+    lap_start: layout.frame_of(drummers.next_slot),
+    frame_count: seconds * wav.frames_per_second,
+  }
+}
+
+// The two players, who remember only the phrase that was played last.
+type Drummers { layout: Form, rng: Rng, last: Phrase = [], next_slot: Int = 0 }
+
+fn Drummers.trade(edit self, stage: Stage, turns: [Turn]) -> List<Stroke> {
+  var strokes = List<Stroke>()
+  for index, turn in turns {
+    answer = @answer(turn, @layout.slots_in(stage))
+    strokes.append(@play(if index % 2 == 0 { :left } else { :right }, answer))
+  }
+
+  strokes
+}
+
+fn Drummers.answer(edit self, turn: Turn, slot_count: Int) -> Phrase {
+  slots_per_beat = @layout.slots_per_beat
+  if @last.is_empty() {
+    return phrase.opening(slot_count, slots_per_beat, turn.notes, edit @rng)
+  }
+
+  // The roll is longer than a turn, so it's the start of it that gets answered.
+  call = @last[..slot_count]
+  if turn.starts_rally {
+    phrase.hammer(call, slots_per_beat, turn.notes, edit @rng)
+  } else {
+    // allow(slow-guard): counting the notes of one phrase costs little.
+    phrase.embellish(call, slots_per_beat, turn.notes, edit @rng)
+  }
+}
+
+fn Drummers.roll(edit self) -> List<Stroke> {
+  @play(:right, phrase.roll(@last, @layout.roll_beats * @layout.slots_per_beat))
+}
+
+fn Drummers.last_slam(edit self) -> List<Stroke> {
+  var beat: Phrase = List.filled(@layout.slots_per_beat, none)
+  beat[0] = Note { spot: :belly, force: :slam }
+  @play(:left, beat)
+}
+
+fn Drummers.play(edit self, drummer: Drummer, take played: Phrase) -> List<Stroke> {
+  var strokes = List<Stroke>()
+  for at, slot in played {
+    if slot is some(note) {
+      strokes.push(Stroke { frame: @layout.frame_of(@next_slot + at), drummer, note })
+    }
+  }
+
+  @next_slot += played.size
+  @last = played
+  strokes
+}

@@ -1,0 +1,102 @@
+// These tests work from the blows alone, as a listener would, and not from the plan behind them.
+
+type ExtraSeconds = Int where 0 <= it <= 200
+
+fn contest_of(tempo: Tempo, extra: ExtraSeconds, stubbornness: Stubbornness, seed: Int) -> Contest {
+  compose(tempo, form.shortest_seconds(tempo) + extra, stubbornness, seed)
+}
+
+// The runs of strokes that one drummer plays before the other answers.
+fn phrases_of(contest: Contest) -> List<List<Stroke>> {
+  var phrases = List<List<Stroke>>()
+  for blow in contest.blows() {
+    if phrases.last()?.first()?.drummer != blow.stroke.drummer { phrases.push([]) }
+    phrases[phrases.size - 1].push(blow.stroke)
+  }
+
+  phrases
+}
+
+// Whether `whole` has every stroke of `piece`, on the same spot and as long after its start. Times
+// are rounded to frames, so they can be a frame or two apart.
+fn has_rhythm(whole: [Stroke], piece: [Stroke]) -> Bool {
+  piece.all(wanted => whole.any(stroke => {
+    lag = (stroke.frame - whole[0].frame) - (wanted.frame - piece[0].frame)
+    lag.abs() <= 2 and stroke.note.spot == wanted.note.spot
+  }))
+}
+
+fn copies_and_tops(answer: [Stroke], call: [Stroke]) -> Bool {
+  is_busier = answer.size > call.size and has_rhythm(answer, call)
+  is_harder = answer.all(new => call.all(was => new.note.force.strength > was.note.force.strength))
+  is_busier or (is_harder and has_rhythm(call, answer))
+}
+
+fn expect_a_fair_fight(contest: Contest) {
+  phrases = phrases_of(contest)
+  expect phrases.size >= 7
+  expect phrases[0][0].drummer == :left and phrases[phrases.size - 1][0].drummer == :left
+  for at in 1..phrases.size { expect copies_and_tops(phrases[at], phrases[at - 1]) }
+
+  blows = contest.blows()
+  for at in 1..blows.size {
+    expect blows[at].stroke.frame > blows[at - 1].stroke.frame
+    expect blows[at].before == blows[at - 1].after
+  }
+
+  expect blows[blows.size - 1].stroke.frame < contest.lap_start < contest.frame_count
+}
+
+test "each phrase copies and tops the last" (
+  tempo: Tempo,
+  extra: ExtraSeconds,
+  stubbornness: Stubbornness,
+  seed: Int,
+) {
+  expect_a_fair_fight(contest_of(tempo, extra, stubbornness, seed))
+}
+
+test "the tightest contests have enough blows" {
+  tempo = each(1.0, 40.0, 60.0, 100.0, 105.0, 132.0, 300.0, 1000.0)
+  stubbornness = each(0, 5, 10)
+  for extra in 0..16 {
+    expect_a_fair_fight(contest_of(tempo, extra, stubbornness, 1))
+  }
+}
+
+test "the roll is the right drummer's, and has no gaps" (tempo: Tempo, extra: ExtraSeconds) {
+  roll = contest_of(tempo, extra, 5, 1).roll.blows
+  expect roll.all(blow => blow.stroke.drummer is :right)
+  for at in 1..roll.size {
+    expect roll[at].stroke.frame - roll[at - 1].stroke.frame <= 44_100 / 14 + 1
+  }
+}
+
+test "phrases start on the beats of the tempo" {
+  tempo = each(90.0, 132.5)
+  starts = phrases_of(compose(tempo, 75, 5, 1)).map(strokes => strokes[0].frame)
+  beat = 44_100.0 * 60.0 / tempo
+  expect F64(starts[1] - starts[0]).is_near(4.0 * beat, 1.0)
+  for start in starts {
+    beats = F64(start - starts[0]) / beat
+    expect beats.is_near(beats.round(), 0.001)
+  }
+}
+
+fn ground_won_back(act: Act) -> Int { act.blows.sum(blow => max(blow.before - blow.after, 0)) }
+
+test "a more stubborn doughnut wins back more ground" {
+  won = [0, 5, 10].map(stubbornness => ground_won_back(compose(132.0, 120, stubbornness, 1).climb))
+  expect 0 < won[0] < won[1] < won[2]
+}
+
+test "in an ordinary contest, no blow is just a token" (stubbornness: Stubbornness, seed: Int) {
+  for blow in compose(132.0, 75, stubbornness, seed).blows() {
+    expect (blow.after - blow.before).abs() >= percent / 100
+  }
+}
+
+test "the seed chooses the rhythms" {
+  expect phrases_of(compose(132.0, 30, 5, 1)) == phrases_of(compose(132.0, 30, 5, 1))
+  expect phrases_of(compose(132.0, 30, 5, 1)) != phrases_of(compose(132.0, 30, 5, 2))
+}
