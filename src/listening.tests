@@ -18,3 +18,14 @@ pub fn level_at(samples: [F64], hertz: F64) -> F64 {
 
   2.0 * along.hypot(across) / F64(samples.size)
 }
+
+// The root mean square of the samples.
+pub fn loudness(samples: [F64]) -> F64 {
+  (samples.sum(sample => sample * sample) / F64(samples.size)).sqrt()
+}
+
+// Roughly the middle of the spectrum, in hertz. The higher a sound, the faster its samples change.
+pub fn brightness(samples: [F64]) -> F64 {
+  changes = List.filled_by(samples.size - 1, at => samples[at + 1] - samples[at])
+  loudness(changes) / loudness(samples) * 44_100.0 / tau
+}

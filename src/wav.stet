@@ -1,4 +1,4 @@
-// The WAV format, for 16-bit stereo sound.
+// Stereo sound, and how it's written in a 16-bit WAV file.
 
 pub const frames_per_second = 44_100
 const bytes_per_frame = 4
@@ -9,6 +9,22 @@ pub const max_seconds = 24_347
 
 // What the two ears hear at one instant. Full scale is from -1 to 1.
 pub data Frame { left: F64 = 0.0, right: F64 = 0.0 }
+
+pub fn Frame.plus(self, other: Frame) -> Frame {
+  Frame { left: @left + other.left, right: @right + other.right }
+}
+
+pub fn Frame.times(self, gain: F64) -> Frame { Frame { left: @left * gain, right: @right * gain } }
+
+pub fn Frame.peak(self) -> F64 { max(@left.abs(), @right.abs()) }
+
+// This is far below what 16 bits can hold. Fading stops here, since the tiniest floats are slow.
+pub fn Frame.is_inaudible(self) -> Bool { @peak() < 1e-9 }
+
+// What to multiply by at each frame, to fade by 60 dB in the given time.
+pub fn fade_per_frame(seconds: F64) -> F64 {
+  F64.pow(0.001, 1.0 / (seconds * F64(frames_per_second)))
+}
 
 pub type FrameCount = Int where 0 <= it <= max_seconds * frames_per_second
 
