@@ -8,13 +8,13 @@ import ./wav
 // In beats per minute. Long before the fastest, strokes run together into a buzz.
 pub type Tempo = F64 where 1.0 <= it <= 1000.0, "must be from 1 to 1000 beats per minute"
 
-pub type Seconds = Int where 1 <= it <= wav.max_seconds
+// The dents are small, so a mug takes hundreds of blows. No hands could fit them in less time.
+const min_seconds = 20
+
+pub type Seconds = Int where min_seconds <= it <= wav.max_seconds
 
 const lead_in_seconds = 0.5
 const min_lap_seconds = 4.5
-
-// The dents are small, so a mug takes hundreds of blows. No hands could fit them in less time.
-const min_seconds = 20
 
 pub table Stage | beats_per_turn: Int | fewest_notes: Int | notes_added: Int {
   climb         | 4                   | 8                 | 2

@@ -1,23 +1,39 @@
 import cli
 import io
+import ./contest { Stubbornness }
+import ./form { Seconds, Tempo }
 import ./recording
-import ./wav
-
-type Seconds = Int where 1 <= it <= wav.max_seconds
 
 // Writes a drumming duel, Doughnut Versus Mug, as a WAV file.
 data Options {
-  length: Seconds = 75,  // how long the file lasts
-  out: cli.FileOrDash?,  // where to write it, or - for standard output (default: duel.wav)
+  tempo: Tempo = 132.0,            // beats per minute (1 to 1000)
+  length: Seconds = 75,            // how long the file lasts
+  stubbornness: Stubbornness = 5,  // how hard the doughnut resists
+  seed: Int = 1,                   // another number gives other rhythms
+  out: cli.FileOrDash?,            // where to write it, if not duel.wav
 }
 
-Options is cli.Cli { length as "-l --length SECONDS", out as "-o --out FILE" }
+Options is cli.Cli {
+  tempo as "-t --tempo BPM",
+  length as "-l --length SECONDS",
+  stubbornness as "-s --stubbornness",
+  out as "-o --out FILE"
+}
 
 fn main() -> u8 {
   options = cli.read<Options>("duel") catch e { return cli.report(e) }
+  duel = contest.compose(
+    options.tempo, options.length, options.stubbornness, options.seed,
+  ) catch e {
+    return io.report(
+      2,
+      "duel: at this tempo, --length must be at least {e.shortest} seconds, to fit the blows in",
+    )
+  }
+
   destination: Path? = if options.out is some(out) { out.path() } else { "duel.wav" }
   io.save_or_print(destination, add => {
-    recording.write(options.length * wav.frames_per_second, add)
+    recording.write(recording.strikes_of(duel), duel.frame_count, add)
   }) catch e {
     return io.report(1, "duel: {e}")
   }
