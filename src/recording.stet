@@ -1,7 +1,9 @@
 // Turns a contest into the bytes of a WAV file, a block at a time.
 import ./contest { Contest }
 import ./instrument { Instrument }
+import ./shape { percent }
 import ./strike { Strike }
+import ./teaspoon
 import ./wav { Frame, FrameCount }
 
 const block_size = 2048
@@ -11,7 +13,24 @@ const peak_level = 0.89
 
 const fade_frames = wav.frames_in(0.3)
 
-pub fn strikes_of(contest: Contest) -> List<Strike> { contest.blows().map(strike.of_blow) }
+// Everything that's heard: the drummers' blows, and then the teaspoon.
+pub fn strikes_of(contest: Contest) -> List<Strike> {
+  spec blows = contest.blows()
+  claim result.size > blows.size
+  claim every at in 0..blows.size {
+    result[at].shape == blows[at].before and result[at].frame == blows[at].stroke.frame
+  }
+
+  // After the last blow, the tone is a mug's, and it never changes again.
+  claim every at in blows.size..result.size {
+    result[at].beater is :teaspoon
+      and result[at].shape == contest.comeback.end
+      and result[at].shape > 70 * percent
+  }
+
+  lap = teaspoon.victory_lap(contest.comeback.end, contest.lap_start, contest.frame_count)
+  contest.blows().map(strike.of_blow) + lap
+}
 
 // The strikes are played twice, first just to find their peak. That way nothing clips or has to be
 // squashed, and hours of sound needn't be kept in memory.

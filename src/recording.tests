@@ -1,3 +1,5 @@
+import ./form
+
 fn recorded(strikes: [Strike], frame_count: FrameCount) -> List<u8> {
   var bytes = List<u8>()
   write(strikes, frame_count, piece => bytes.extend(piece))
@@ -25,4 +27,11 @@ test "however many blows pile up, the peak is just under full scale" {
 test "the file starts and ends in silence" {
   samples = samples_of(recorded([slam(100), slam(29_900)], 30_000))
   expect samples[..2] == [0, 0] and samples.last_items(2) == [0, 0]
+}
+
+test "every strike is in order, and inside the file" (tempo: form.Tempo, extra_seconds: u8) {
+  duel = contest.compose(tempo, form.shortest_seconds(tempo) + extra_seconds, 5, 1)
+  frames = strikes_of(duel).map(each_strike => each_strike.frame)
+  expect frames.is_sorted()
+  expect frames[0] >= fade_frames and frames[frames.size - 1] < duel.frame_count - fade_frames
 }

@@ -8,6 +8,7 @@ import ./wav { Frame }
 // that the tone doesn't jump between their turns.
 pub table Beater | low_hertz: F64 | high_hertz: F64 {
   stick          | 0.0            | 5000.0
+  teaspoon       | 2400.0         | 16000.0
 }
 
 pub data Strike {
