@@ -116,8 +116,9 @@ fn note_value(at: Int, slots_per_beat: Int) -> Int { 4 * slots_per_beat / at.gcd
 fn appeal(phrase: [Note?], at: Int, slots_per_beat: Int) -> F64 {
   if at == 0 { return 1e6 }
   value = note_value(at, slots_per_beat)
-  if value <= 8 { return 16.0 }
-  if value == 16 { return 9.0 }
+  if value <= 16 {
+    return F64(if value <= 8 { 12 } else { 7 }) * loneliness(phrase, at, slots_per_beat / 4)
+  }
 
   reach = at.gcd(slots_per_beat)
   ends_phrase = at + reach >= phrase.size
@@ -125,6 +126,18 @@ fn appeal(phrase: [Note?], at: Int, slots_per_beat: Int) -> F64 {
     phrase[at - reach] is not none and (ends_phrase or phrase[at + reach] is not none)
   lateness = F64(at) / F64(phrase.size)
   if is_between_notes { (1.0 + 9.0 * lateness * lateness) * 32.0 / F64(value) } else { 1e-4 }
+}
+
+// Grows with the distance to the nearest note, so that a motif doesn't bunch up and leave a hole.
+fn loneliness(phrase: [Note?], at: Int, slots_per_sixteenth: Int) -> F64 {
+  for distance in 1..4 {
+    reach = distance * slots_per_sixteenth
+    if note_count(phrase[max(at - reach, 0)..min(at + reach + 1, phrase.size)]) > 0 {
+      return F64(distance * distance)
+    }
+  }
+
+  16.0
 }
 
 // Notes on the pulse are low and firm, and those between are higher and lighter.

@@ -51,3 +51,12 @@ test "a roll fills every gap, and keeps the call in its accents" {
   call: Phrase = [note, none, none, note]
   expect rhythm(roll(call, 10)) == "xooxxooxxo"
 }
+
+test "few motifs leave a gap of more than a beat" {
+  gappy = List.filled_by(200, seed => {
+    var rng = random.new(seed)
+    rhythm(opening(32, 8, 8, edit rng)).contains(".".repeat(8))
+  })
+
+  expect gappy.count(has_gap => has_gap) < 30
+}

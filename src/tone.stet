@@ -24,10 +24,10 @@ type Material = crumb | wall
 table Partial | material: Material | ratio: F64 | decibels: (F64, F64) | seconds: (F64, F64) {
   thud        | :crumb             | 1.0        | (0.0, -26.0)         | (0.22, 0.12)
   knock       | :crumb             | 2.3        | (-4.0, -26.0)        | (0.11, 0.08)
-  clink       | :wall              | 1.0        | (-30.0, 0.0)         | (0.06, 1.0)
-  twin        | :wall              | 1.006      | (-38.0, -7.0)        | (0.05, 0.9)
-  chime       | :wall              | 2.66       | (-46.0, -2.0)        | (0.03, 0.55)
-  glint       | :wall              | 4.87       | (-60.0, -6.0)        | (0.02, 0.3)
+  clink       | :wall              | 1.0        | (-30.0, 0.0)         | (0.06, 1.5)
+  twin        | :wall              | 1.006      | (-38.0, -7.0)        | (0.05, 1.3)
+  chime       | :wall              | 2.66       | (-46.0, -2.0)        | (0.03, 0.8)
+  glint       | :wall              | 4.87       | (-60.0, -6.0)        | (0.02, 0.45)
 }
 
 // The crumb rises by an octave as it's packed tight. The walls end near the hole's own chord.
