@@ -1,5 +1,6 @@
 import cli
 import io
+import ./commentary
 import ./contest { Stubbornness }
 import ./form { Seconds, Tempo }
 import ./recording
@@ -38,5 +39,7 @@ fn main() -> u8 {
     return io.report(1, "duel: {e}")
   }
 
+  // Standard output may be carrying the sound.
+  io.print_error(commentary.describe(duel))
   0
 }

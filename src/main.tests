@@ -5,7 +5,9 @@ fn with_tool(scene: fn()) { scenarios.run(main, autostart: false, scene) }
 
 test "it saves a WAV of the length that was asked for" with scenarios {
   with_tool(() => {
-    expect run_command("--length 20").exit_code == 0
+    outcome = run_command("--length 20")
+    expect outcome.exit_code == 0 and outcome.stdout == ""
+    expect outcome.stderr.contains("0:15  The teaspoon's victory lap\nThe mug wins")
     expect read_file_bytes("duel.wav")?.size == 44 + 20 * 44_100 * 4
   })
 }
