@@ -26,9 +26,10 @@ pub fn Room.new() -> Room {
 
 // Adds the echoes of these frames, and of earlier ones, to them.
 pub fn Room.sound(edit self, edit frames: [Frame]) {
-  dry = copy frames
-  for edit echo in @echoes {
-    for at, edit frame in frames { frame = frame.plus(echo.next(dry[at]).times(echo_level)) }
+  for edit frame in frames {
+    var returned = Frame {}
+    for edit echo in @echoes { returned = returned.plus(echo.next(frame)) }
+    frame = frame.plus(returned.times(echo_level))
   }
 }
 
