@@ -1,6 +1,6 @@
 // The duel, as a list of blows. Nothing here makes a sound.
 import random { Rng }
-import ./form { Form, Needs, Seconds, Stage, Tempo, Turn }
+import ./form { Blows, Form, Needs, Seconds, Stage, Tempo, Turn }
 import ./phrase { Note, Phrase }
 import ./shape { Act, Blow, Drummer, Landmark, Stroke, percent }
 import ./wav { FrameCount }
@@ -44,8 +44,9 @@ pub proof fn stubbornness_narrows_the_win(meeker: Stubbornness, firmer: Stubborn
 fn resistance(stubbornness: Stubbornness) -> Int { (5 + 4 * stubbornness) * (percent / 100) }
 
 // The left drummer needs more than the bare minimum, to make up for the right drummer's blows.
-fn blows_to_cover(distance: Int, stubbornness: Stubbornness) -> Int {
-  (distance * (130 + 4 * stubbornness) / 100).ceil_div(shape.max_dent)
+fn blows_to_cover(distance: Int, stubbornness: Stubbornness) -> Blows {
+  bare = distance.ceil_div(shape.max_dent)
+  Blows { least: bare * 120 / 100, wanted: bare * (130 + 5 * stubbornness) / 100 }
 }
 
 pub fn compose(tempo: Tempo, seconds: Seconds, stubbornness: Stubbornness, seed: Int) -> Contest {
@@ -56,8 +57,8 @@ pub fn compose(tempo: Tempo, seconds: Seconds, stubbornness: Stubbornness, seed:
   halfway = (fresh_doughnut + high) / 2
   finish = final_shape(stubbornness)
   layout = form.plan(tempo, seconds, Needs {
-    climb_blows: blows_to_cover(high - fresh_doughnut, stubbornness),
-    comeback_blows: blows_to_cover(finish - halfway, stubbornness),
+    climb: blows_to_cover(high - fresh_doughnut, stubbornness),
+    comeback: blows_to_cover(finish - halfway, stubbornness),
     extra_roll_beats: stubbornness / 3,
   })
 

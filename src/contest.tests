@@ -90,13 +90,28 @@ test "a more stubborn doughnut wins back more ground" {
   expect 0 < won[0] < won[1] < won[2]
 }
 
+fn smallest_dent(contest: Contest) -> Int {
+  dents = contest.blows().map(blow => (blow.after - blow.before).abs())
+  dents.min() else panic("a contest has blows")
+}
+
 test "in an ordinary contest, no blow is just a token" (stubbornness: Stubbornness, seed: Int) {
-  for blow in compose(132.0, 75, stubbornness, seed).blows() {
-    expect (blow.after - blow.before).abs() >= percent / 100
-  }
+  expect smallest_dent(compose(132.0, 75, stubbornness, seed)) >= percent / 100
+}
+
+test "a stubborn doughnut's defender never runs out of room to dent" {
+  expect smallest_dent(compose(132.0, 75, 10, 429_496_729_600_000_090)) >= percent / 100
+  expect smallest_dent(compose(132.0, 1200, 10, 1)) >= percent / 100
 }
 
 test "the seed chooses the rhythms" {
   expect phrases_of(compose(132.0, 30, 5, 1)) == phrases_of(compose(132.0, 30, 5, 1))
   expect phrases_of(compose(132.0, 30, 5, 1)) != phrases_of(compose(132.0, 30, 5, 2))
+}
+
+test "at the usual tempo, half a minute needs nothing quicker than thirty-second notes" {
+  blows = compose(132.0, 30, each(0..=10), 1).blows()
+  for at in 1..blows.size {
+    expect blows[at].stroke.frame - blows[at - 1].stroke.frame >= 2505
+  }
 }

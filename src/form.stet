@@ -37,8 +37,11 @@ const min_slots_per_second = 14.0
 
 pub data Turn { starts_rally: Bool, notes: Int }
 
-// What the doughnut's resistance asks of the form. The blows are the left drummer's.
-pub data Needs { climb_blows: Int, comeback_blows: Int, extra_roll_beats: Int }
+// How many blows the left drummer has to have in a stage, and how many would make a better fight.
+pub data Blows { least: Int, wanted: Int }
+
+// What the doughnut's resistance asks of the form.
+pub data Needs { climb: Blows, comeback: Blows, extra_roll_beats: Int }
 
 pub data Form {
   tempo: Tempo,
@@ -68,29 +71,70 @@ pub fn plan(tempo: Tempo, seconds: Seconds, needs: Needs) -> Form {
   beats = beats_in(seconds, tempo)
   least_roll = min_roll_beats + min(needs.extra_roll_beats, (beats - min_beats) / 16)
   traded = beats - least_roll - last_slam_beats
-  climb_turns = max(odd_at_most(traded * 2 / 3 / Stage.climb.beats_per_turn), min_turns)
-  after_climb = traded - climb_turns * Stage.climb.beats_per_turn
-  comeback_turns = odd_at_most(after_climb / Stage.comeback.beats_per_turn)
-  spare_beats = after_climb - comeback_turns * Stage.comeback.beats_per_turn
+  split = best_split(traded, needs)
 
-  climb = busy_enough(:climb, climb_turns, needs.climb_blows)
-  comeback = busy_enough(:comeback, comeback_turns, needs.comeback_blows)
   var slots_per_beat = 8
-  while F64(slots_per_beat) * tempo / 60.0 < min_slots_per_second
-      or not (fits(:climb, climb, slots_per_beat) and fits(:comeback, comeback, slots_per_beat)) {
+  while F64(slots_per_beat) * tempo / 60.0 < min_slots_per_second { slots_per_beat *= 2 }
+  climb = turns_for(:climb, split.climb_turns, needs.climb, slots_per_beat)
+  comeback = turns_for(:comeback, split.comeback_turns, needs.comeback, slots_per_beat)
+
+  // Only the roll may be without a rest.
+  while fullness(:climb, climb, slots_per_beat) >= 1.0
+      or fullness(:comeback, comeback, slots_per_beat) >= 1.0 {
     slots_per_beat *= 2
   }
 
-  Form { tempo, slots_per_beat, climb, roll_beats: least_roll + spare_beats, comeback }
+  Form { tempo, slots_per_beat, climb, roll_beats: least_roll + split.spare_beats, comeback }
+}
+
+data Split { climb_turns: Int, comeback_turns: Int, spare_beats: Int }
+
+// Shares the beats between the stages, so that the more hurried one is as little hurried as can be.
+fn best_split(beats: Int, needs: Needs) -> Split {
+  climb_counts = List.filled_by(beats / Stage.climb.beats_per_turn, turns => turns + 1)
+  splits = climb_counts.filter_map(turns => split_with(beats, turns))
+  best = splits.min_by(
+    split => max(
+      hurry(:climb, split.climb_turns, needs.climb),
+      hurry(:comeback, split.comeback_turns, needs.comeback),
+    )
+  )
+
+  best else panic("the shortest length has room for both stages")
+}
+
+fn split_with(beats: Int, climb_turns: Int) -> Split? {
+  after_climb = beats - climb_turns * Stage.climb.beats_per_turn
+  comeback_turns = odd_at_most(after_climb / Stage.comeback.beats_per_turn)
+  if climb_turns % 2 == 0 or min(climb_turns, comeback_turns) < min_turns { return none }
+
+  spare_beats = after_climb - comeback_turns * Stage.comeback.beats_per_turn
+  Split { climb_turns, comeback_turns, spare_beats }
+}
+
+// How many blows the left drummer has to strike in a beat.
+fn hurry(stage: Stage, turn_count: Int, blows: Blows) -> F64 {
+  F64(blows.least) / F64(turn_count.ceil_div(2) * stage.beats_per_turn)
 }
 
 fn odd_at_most(count: Int) -> Int {
   if count % 2 == 1 { count } else { count - 1 }
 }
 
-// Even the busiest phrase keeps a few rests, for the roll to fill.
-fn fits(stage: Stage, turns: [Turn], slots_per_beat: Int) -> Bool {
-  turns.all(turn => turn.notes <= stage.beats_per_turn * slots_per_beat * 7 / 8)
+// The share of its slots that the busiest phrase fills.
+fn fullness(stage: Stage, turns: [Turn], slots_per_beat: Int) -> F64 {
+  busiest = turns.map(turn => turn.notes).max() else panic("a stage has turns")
+  F64(busiest) / F64(stage.beats_per_turn * slots_per_beat)
+}
+
+// A better fight isn't worth phrases so full that they lose their rhythm.
+fn turns_for(stage: Stage, turn_count: Int, blows: Blows, slots_per_beat: Int) -> List<Turn> {
+  turns = busy_enough(stage, turn_count, blows.wanted)
+  if fullness(stage, turns, slots_per_beat) <= 7.0 / 8.0 {
+    turns
+  } else {
+    busy_enough(stage, turn_count, blows.least)
+  }
 }
 
 // With few turns to strike the blows in, each rally has to start out busier.

@@ -1,4 +1,8 @@
-const needs = Needs { climb_blows: 120, comeback_blows: 60, extra_roll_beats: 2 }
+const needs = Needs {
+  climb: Blows { least: 120, wanted: 150 },
+  comeback: Blows { least: 60, wanted: 75 },
+  extra_roll_beats: 2,
+}
 
 fn notes_of(turns: [Turn]) -> List<Int> { turns.map(turn => turn.notes) }
 
@@ -19,6 +23,15 @@ test "with time to spare, rallies build from sparse to busy" {
 
 test "with few turns, the phrases get busier" {
   expect notes_of(busy_enough(:climb, 3, 100)) == [49, 50, 51]
+}
+
+test "the left drummer gets the wanted blows only if they fit the slots" {
+  expect left_notes(turns_for(:climb, 13, needs.climb, 8)) >= 150
+  expect 120 <= left_notes(turns_for(:climb, 9, needs.climb, 8)) < 150
+}
+
+test "a short contest gives the climb its share of the beats" {
+  expect best_split(30, needs) == Split { climb_turns: 5, comeback_turns: 5, spare_beats: 0 }
 }
 
 test "slots are thirty-second notes, unless the tempo is slow" {

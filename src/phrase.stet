@@ -125,7 +125,11 @@ fn appeal(phrase: [Note?], at: Int, slots_per_beat: Int) -> F64 {
   is_between_notes =
     phrase[at - reach] is not none and (ends_phrase or phrase[at + reach] is not none)
   lateness = F64(at) / F64(phrase.size)
-  if is_between_notes { (1.0 + 9.0 * lateness * lateness) * 32.0 / F64(value) } else { 1e-4 }
+  if is_between_notes {
+    (1.0 + 9.0 * lateness * lateness) * (32.0 / F64(value)).powi(4)
+  } else {
+    1e-12
+  }
 }
 
 // Grows with the distance to the nearest note, so that a motif doesn't bunch up and leave a hole.

@@ -85,11 +85,12 @@ pub fn strike_all(strokes: [Stroke], start: Landmark, goal: Landmark, resistance
   Act { start, end: shape, blows }
 }
 
-// The tug of war in one act. The attacker is the drummer whom the goal suits. The strengths are
-// the totals for the strokes that are still to come.
+// The tug of war in one act. The attacker is the drummer whom the goal suits. The count and the
+// strengths are for the strokes that are still to come.
 type Tug {
   attacker: Drummer,
   goal: F64,
+  attack_count: Int,
   attack_strength: F64,
   defense_strength: F64,
   pushback_per_strength: F64,
@@ -97,7 +98,7 @@ type Tug {
 
 // The attacker's average dent is kept to this, so that accents can still dent more than ghost
 // notes.
-const comfortable_dent = 0.85 * F64(max_dent)
+const comfortable_dent = 0.9 * F64(max_dent)
 
 fn Tug.new(strokes: [Stroke], start: Shape, goal: Shape, resistance: Int) -> Tug {
   attacker: Drummer = if goal > start { :left } else { :right }
@@ -109,6 +110,7 @@ fn Tug.new(strokes: [Stroke], start: Shape, goal: Shape, resistance: Int) -> Tug
   Tug {
     attacker,
     goal: F64(goal),
+    attack_count: attack.size,
     attack_strength: total_strength(attack),
     defense_strength,
     pushback_per_strength: if defense.is_empty() { 0.0 } else { pushback / defense_strength },
@@ -123,11 +125,19 @@ fn Tug.next_dent(edit self, stroke: Stroke, shape: Shape) -> F64 {
   strength = stroke.note.force.strength
   if stroke.drummer != @attacker {
     @defense_strength -= strength
-    return @pushback_per_strength * strength
+
+    // Near the end of the scale the dents shrink, so that there's always room for another.
+    room = if @attacker is :left { shape } else { 100 * percent - shape }
+    return min(@pushback_per_strength * strength, F64(room) / 10.0)
   }
 
   distance = if @attacker is :left { @goal - F64(shape) } else { F64(shape) - @goal }
-  share = strength / @attack_strength
+  average = (distance + @pushback_per_strength * @defense_strength) / F64(@attack_count)
+  emphasis = strength * F64(@attack_count) / @attack_strength - 1.0
+  @attack_count -= 1
   @attack_strength -= strength
-  (distance + @pushback_per_strength * @defense_strength) * share
+
+  // Near the largest dent, the differences narrow. Otherwise the accents would be cut short, and
+  // the attacker would fall so far behind that the defender's last blows had to be empty.
+  average + emphasis * min(average, F64(max_dent) - average)
 }

@@ -22,7 +22,7 @@ test "the attacker makes up for what the defender wins back" {
   expect dents(strike_all(played, 10 * percent, 12 * percent, percent / 5))
     == [60, 60, -20, -20, 60, 60]
   expect dents(strike_all(played, 10 * percent, 12 * percent, percent))
-    == [85, 85, -70, -70, 85, 85]
+    == [90, 90, -80, -80, 90, 90]
 }
 
 test "the right drummer can attack too" {
@@ -35,9 +35,9 @@ test "with no blow to spare, even ghost notes dent as much as they may" {
   expect dents(strike_all(played, percent, 4 * percent, 0)) == [100, 100, 100]
 }
 
-test "a doughnut can't be beaten past the end of the scale" {
+test "a doughnut can't be beaten to the end of the scale" {
   played = strokes(:right, :slam, 5) + strokes(:left, :tap, 20)
   act = strike_all(played, percent, 2 * percent, percent)
-  expect act.blows[4].after == 0
+  expect dents(act)[..5] == [-10, -9, -8, -7, -7]
   expect act.end == 2 * percent
 }
