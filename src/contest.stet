@@ -27,7 +27,12 @@ pub type Contest {
   // The mug always wins.
   claim @comeback.end > 70 * percent
 
-pub fn Contest.blows(self) -> List<Blow> { @climb.blows + @roll.blows + @comeback.blows }
+pub fn Contest.blows(self) -> List<Blow> {
+  // They're the whole way from the doughnut to the mug, with no jump anywhere.
+  claim shape.is_chain(result, @climb.start, @comeback.end)
+
+  @climb.blows + @roll.blows + @comeback.blows
+}
 
 // How close to a mug the left drummer gets before the roll.
 fn peak(stubbornness: Stubbornness) -> Landmark { (90 - stubbornness) * percent }

@@ -31,7 +31,8 @@ pub type Act { pub readonly start: Shape, pub readonly end: Shape, pub readonly 
   // Nothing but the blows changes the shape.
   claim is_chain(@blows, @start, @end)
 
-spec fn is_chain(blows: [Blow], start: Int, end: Int) -> Bool {
+// Each blow meets the shape that the last one left.
+pub spec fn is_chain(blows: [Blow], start: Int, end: Int) -> Bool {
   if blows.size == 0 { return start == end }
   blows[0].before == start
     and blows[blows.size - 1].after == end
