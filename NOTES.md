@@ -6,6 +6,8 @@
   The line is well past the middle so that even the narrowest win rings like china.
 - Is a teaspoon's tap a blow? Here it isn't. It's a strike, so it carries the hole's note, but the
   contest is over and it dents nothing.
+- What if the length is too short for small steps? Here the steps win, and a length under 20 seconds
+  is refused.
 
 ## Rules that must always hold
 1. The mug always wins.
@@ -15,3 +17,18 @@
 4. The drummers take turns, each in their own ear, and each phrase copies and tops the one before.
 5. A furious roll pounds the china halfway back, and a teaspoon's lap comes last.
 6. The file is a WAV of exactly the length that I asked for, and it never clips.
+
+## Other rules
+- A phrase tops the last by playing all of it with more notes, or by picking out some of its notes
+  and slamming them harder than any were played. The second way starts a new motif, at least every
+  seventh turn.
+- Phrases last four beats before the roll, and two after it. The left drummer plays the first and
+  the last, and adds a closing slam.
+- There's one roll, however long the contest. It lasts 6 to 12 beats.
+- A contest needs room for 25 beats, besides half a second of hum and 4.5 seconds for the teaspoon.
+  A shorter one is refused.
+- When time is short the phrases get busier, and the right drummer's blows dent less.
+- The teaspoon keeps its own time, whatever the tempo. It goes once around the rim, from the left,
+  and ends with three taps in the middle.
+- Every file peaks 1 dB under full scale.
+- The commentary goes to standard error.
