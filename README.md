@@ -47,7 +47,8 @@ These hold for every contest that gets written:
 - The roll starts above 70%, and ends exactly halfway back to the start.
 - The synthesizer is given every blow with the shape that it met, and then the teaspoon's taps on
   the finished mug.
-- No strike disturbs the cycle of the hole's note, which always takes 450 samples.
+- The hole's oscillator goes round once in 450 samples, and a strike doesn't move it. That its
+  note comes through in the mix is only tested.
 - The sizes in the WAV header are right for the number of samples that it's given.
 
 Of the three ways to top a phrase, it's proved that embellishing keeps all its notes and adds more,

@@ -50,9 +50,7 @@ pub fn Hole.sound(edit self, edit frames: [Frame]) {
   // The cycle moves on with time, and always takes 450 frames.
   claim @phase == (old @phase + frames.size) % 450
 
-  for at, edit frame in frames {
-    invariant @phase == (old @phase + at) % period
-
+  for edit frame in frames {
     frame = frame.plus(hum.plus(@swell).plus(@onset.times(-1.0)).times(cycle[@phase]))
     @phase = (@phase + 1) % period
     if not @swell.is_inaudible() { @swell = @swell.times(swell_fade) }

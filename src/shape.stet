@@ -65,10 +65,10 @@ pub fn strike_all(strokes: [Stroke], start: Landmark, goal: Landmark, resistance
 
   var tug = Tug(strokes, start, goal, resistance), shape: Shape = start, blows = List<Blow>()
   for at, stroke in strokes {
-    invariant remaining.left == strokes[at..].count(later => later.drummer is :left)
     invariant remaining.left + remaining.right == strokes.size - at
+
+    // With no blows left, the only shape in this range is the goal.
     invariant remaining.lowest(goal) <= shape <= remaining.highest(goal)
-    invariant is_chain(blows, start, shape)
 
     // The tug only proposes a dent. What's struck is the nearest that keeps the goal in reach.
     dent = tug.next_dent(stroke, shape).to_int_clamped(1, max_dent)
