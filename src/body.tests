@@ -1,4 +1,6 @@
-import ./listening { brightness, left_ear, level_at, loudness, right_ear, silence }
+import ./listening {
+  brightness, decibels, difference, left_ear, level_at, loudness, right_ear, silence,
+}
 import ./phrase { Spot }
 import ./shape { Shape, percent }
 import ./wav { frames_in }
@@ -7,8 +9,8 @@ fn stick(shape: Shape, spot: Spot = :side, strength: F64 = 0.8, pan: F64 = -0.8)
   Strike { frame: 0, shape, beater: :stick, spot, strength, pan }
 }
 
-fn sound_of(strike: Strike) -> List<Frame> {
-  var body = Body(), frames = silence(0.5)
+fn sound_of(strike: Strike, seconds: F64 = 0.5) -> List<Frame> {
+  var body = Body(), frames = silence(seconds)
   body.hit(strike)
   body.sound(edit frames)
   frames
@@ -54,4 +56,58 @@ test "time alone doesn't change the tone" {
   body.hit(stick(50 * percent))
   body.sound(edit frames)
   expect frames == sound_of(stick(50 * percent))
+}
+
+test "the largest dent leaves the sound about as bright, as loud and as long" {
+  spot = each(Spot.all)
+  late = frames_in(0.1)
+  sounds = List.filled_by(101, step => left_ear(sound_of(stick(step * percent, spot), 0.2)))
+  for step in 1..sounds.size {
+    before = sounds[step - 1]
+    after = sounds[step]
+    expect 0.99 < brightness(after) / brightness(before) < 1.08
+    expect decibels(loudness(after) / loudness(before)).abs() < 0.5
+    expect decibels(loudness(after[late..]) / loudness(before[late..])).abs() < 1.5
+  }
+
+  // One dent needn't brighten it. The hollow's mode crosses a clink at 26%, and briefly adds to it.
+  for step in 2..sounds.size {
+    expect brightness(sounds[step]) > brightness(sounds[step - 2])
+  }
+}
+
+// A tone that moved in stairs would stand still on some of these steps, and jump on others.
+test "a small dent changes the waveform, but only a little" {
+  spot = each(Spot.all)
+  dent = percent / 10
+  sounds = List.filled_by(1001, step => left_ear(sound_of(stick(step * dent, spot), 0.005)))
+  for step in 1..sounds.size {
+    change = loudness(difference(sounds[step], sounds[step - 1])) / loudness(sounds[step])
+    expect 0.001 < change < 0.06
+  }
+}
+
+test "a resonator rings at its mode's pitch and level, for its mode's time" {
+  mode = Mode { hertz: each(76.0, 1000.0, 9600.0), ring_seconds: 0.4, level: 0.5, spot: none }
+  var resonator = Resonator {}, frames = silence(0.4)
+  resonator.wake(mode, Frame { left: mode.level })
+  resonator.sound(edit frames)
+  for at, frame in frames {
+    time = F64(at) / 44_100.0
+    wave = 0.5 * F64.pow(0.001, time / 0.4) * (tau * mode.hertz * time).sin()
+    expect frame.left.is_near(wave, 1e-9) and frame.right == 0.0
+  }
+}
+
+test "a body that has been struck before sounds the shape of the latest strike" {
+  var body = Body(), wait = silence(6.0), frames = silence(0.5)
+  body.hit(stick(each(0, 49, 51, 100) * percent))
+  body.sound(edit wait)
+  body.hit(stick(50 * percent))
+  body.sound(edit frames)
+
+  // The noise of the contact is never the same twice, and has gone by then.
+  late = frames_in(0.1)
+  fresh = left_ear(sound_of(stick(50 * percent)))[late..]
+  expect loudness(difference(left_ear(frames)[late..], fresh)) < loudness(fresh) / 1e6
 }

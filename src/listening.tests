@@ -29,3 +29,10 @@ pub fn brightness(samples: [F64]) -> F64 {
   changes = List.filled_by(samples.size - 1, at => samples[at + 1] - samples[at])
   loudness(changes) / loudness(samples) * 44_100.0 / tau
 }
+
+// What `sound` has that `other` doesn't.
+pub fn difference(sound: [F64], other: [F64]) -> List<F64> {
+  List.filled_by(sound.size, at => sound[at] - other[at])
+}
+
+pub fn decibels(ratio: F64) -> F64 { 20.0 * ratio.log10() }
