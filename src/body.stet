@@ -1,6 +1,7 @@
 // The body of the thing, as one bank of resonators that both drummers play.
 import math { tau }
 import random { Rng }
+import ./shape { Shape }
 import ./strike { Strike }
 import ./tone { Contact, Mode }
 import ./wav { Frame, frames_per_second }
@@ -9,14 +10,37 @@ import ./wav { Frame, frames_per_second }
 const spill = 0.18
 
 pub type Body { resonators: List<Resonator>, noise: Noise }
+  // There's a resonator for each mode.
+  claim @resonators.size == tone.mode_count
 
 pub fn Body.new() -> Body {
   Body { resonators: tone.modes(0).map(_ => Resonator {}), noise: Noise { rng: random.new(0) } }
 }
 
+// Every resonator has the pitch and the ring that `tone` gives this very shape, and so has the
+// noise.
+pub spec fn Body.is_tuned_to(self, shape: Shape) -> Bool {
+  modes = tone.modes(shape)
+  @resonators.size == modes.size
+    and every at in 0..modes.size { @resonators[at].is_tuned_to(modes[at]) }
+    and @noise.is_tuned_to(tone.contact(shape))
+}
+
+pub spec fn Body.has_tuning_of(self, other: Body) -> Bool {
+  @resonators.size == other.resonators.size
+    and every at in 0..@resonators.size { @resonators[at].has_tuning_of(other.resonators[at]) }
+    and identical(@noise.fade, other.noise.fade)
+    and identical(@noise.smoothing, other.noise.smoothing)
+}
+
 // This is the only place where the body is tuned. What's still ringing carries on in the new shape.
 pub fn Body.hit(edit self, strike: Strike) {
-  for at, mode in tone.modes(strike.shape) {
+  claim @is_tuned_to(strike.shape)
+
+  modes = tone.modes(strike.shape)
+  for at, mode in modes {
+    invariant every done in 0..at { @resonators[done].is_tuned_to(modes[done]) }
+
     reach = if mode.spot is none or mode.spot == strike.spot { 1.0 } else { spill }
     @resonators[at].wake(mode, strike.panned(mode.level * reach * strike.drive(mode.hertz)))
   }
@@ -26,6 +50,9 @@ pub fn Body.hit(edit self, strike: Strike) {
 
 // Adds the body's next stretch of sound to the frames.
 pub fn Body.sound(edit self, edit frames: [Frame]) {
+  // Time alone never changes the tone.
+  claim @has_tuning_of(old self)
+
   for edit resonator in @resonators { resonator.sound(edit frames) }
   @noise.sound(edit frames)
 }
@@ -37,6 +64,16 @@ type Resonator {
   turn_sine: F64 = 0.0,
   cosine: Frame = Frame {},
   sine: Frame = Frame {},
+}
+
+spec fn Resonator.is_tuned_to(self, mode: Mode) -> Bool {
+  angle = tau * mode.hertz / 44_100.0
+  fade = wav.fade_per_frame(mode.ring_seconds)
+  identical(@turn_cosine, fade * angle.cos()) and identical(@turn_sine, fade * angle.sin())
+}
+
+spec fn Resonator.has_tuning_of(self, other: Resonator) -> Bool {
+  identical(@turn_cosine, other.turn_cosine) and identical(@turn_sine, other.turn_sine)
 }
 
 fn Resonator.wake(edit self, mode: Mode, level: Frame) {
@@ -72,6 +109,11 @@ type Noise {
   smoothing: F64 = 0.0,
   smoothed_once: F64 = 0.0,
   smoothed_twice: F64 = 0.0,
+}
+
+spec fn Noise.is_tuned_to(self, contact: Contact) -> Bool {
+  identical(@fade, wav.fade_per_frame(contact.ring_seconds))
+    and identical(@smoothing, 1.0 - (-tau * contact.cutoff_hertz / 44_100.0).exp())
 }
 
 fn Noise.wake(edit self, contact: Contact, strike: Strike) {

@@ -57,8 +57,13 @@ fn Partial.level(self, shape: Shape) -> F64 {
 // A clink is higher and longer than a thud, so it needs less amplitude to seem as loud.
 fn loudness(shape: Shape) -> F64 { slide((0.6, 0.22), thinness(shape)) }
 
+// The hollow has one, and each spot has one for each partial.
+pub const mode_count = 1 + Spot.all.size * Partial.all.size
+
 // The same modes, in the same order, for every shape.
 pub fn modes(shape: Shape) -> List<Mode> {
+  claim result.size == mode_count
+
   gain = loudness(shape) / Partial.all.sum(partial => partial.level(shape).powi(2)).sqrt()
   var all: List<Mode> = [hollow_mode(shape)]
   for spot in Spot.all {
