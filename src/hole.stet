@@ -26,12 +26,12 @@ fn wave_at(phase: F64) -> F64 {
   level
 }
 
-type Phase = Int where 0 <= it < period
+pub type Phase = Int where 0 <= it < period
 
 // The note runs on from start to end, and a strike only makes it louder. A struck resonator would
 // be cancelled by any strike that came out of phase. The note's level is the hum, plus the swell,
 // less the onset, which fades first and so lets the swell rise without a click.
-pub type Hole { phase: Phase = 0, swell: Frame = Frame {}, onset: Frame = Frame {} }
+pub type Hole { pub readonly phase: Phase = 0, swell: Frame = Frame {}, onset: Frame = Frame {} }
 
 pub fn Hole.new() -> Hole { Hole {} }
 

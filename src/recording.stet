@@ -35,6 +35,8 @@ pub fn strikes_of(contest: Contest) -> List<Strike> {
 // The strikes are played twice, first just to find their peak. That way nothing clips or has to be
 // squashed, and hours of sound needn't be kept in memory.
 pub fn write<E>(strikes: [Strike], frame_count: FrameCount, add: fn([u8]) fails E) {
+  claim before perform(played, length, _) { identical(played, strikes) and length == frame_count }
+
   add(wav.header(frame_count))
 
   var peak = 0.0
@@ -46,8 +48,19 @@ pub fn write<E>(strikes: [Strike], frame_count: FrameCount, add: fn([u8]) fails 
 }
 
 fn perform<E>(strikes: [Strike], frame_count: FrameCount, listen: fn([Frame]) fails E) {
+  // A strike that came outside the file would never be heard.
+  require strikes.all(strike => 0 <= strike.frame < frame_count)
+
+  // Every strike lands, from the first to the last.
+  claim before Instrument.play(_, played, _) { identical(played, strikes) }
+  claim if succeeds { Instrument.hit.calls.size == strikes.size }
+
   var instrument = Instrument()
-  for start in 0..frame_count by block_size {
+  while instrument.now < frame_count {
+    invariant instrument.next_strike == Instrument.hit.calls.size <= strikes.size
+    invariant if strikes.get(instrument.next_strike) is some(next) { next.frame >= instrument.now }
+
+    start = instrument.now
     var frames = instrument.play(strikes, min(block_size, frame_count - start))
     for at, edit frame in frames { frame = frame.times(edge_fade(start + at, frame_count)) }
     listen(frames)
