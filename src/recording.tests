@@ -1,4 +1,7 @@
+import ./body { Body }
 import ./form
+import ./hole { Hole }
+import ./room { Room }
 
 fn recorded(strikes: [Strike], frame_count: FrameCount) -> List<u8> {
   var bytes = List<u8>()
@@ -34,4 +37,48 @@ test "every strike is in order, and inside the file" (tempo: form.Tempo, extra_s
   frames = strikes_of(duel).map(each_strike => each_strike.frame)
   expect frames.is_sorted()
   expect frames[0] >= fade_frames and frames[frames.size - 1] < duel.frame_count - fade_frames
+}
+
+// The whole sound in one piece, with no blocks, no clock and no Instrument.
+fn plain_mix(strikes: [Strike], frame_count: Int) -> List<Frame> {
+  var frames = List.filled(frame_count, Frame {}), body = Body(), room = Room(), hole = Hole()
+  ends = strikes.map(struck => struck.frame) + [frame_count]
+  for at, struck in strikes {
+    body.hit(struck)
+    body.sound(edit frames[struck.frame..ends[at + 1]])
+  }
+
+  room.sound(edit frames)
+  hole.sound(edit frames[..ends[0]])
+  for at, struck in strikes {
+    hole.hit(struck)
+    hole.sound(edit frames[struck.frame..ends[at + 1]])
+  }
+
+  frames
+}
+
+fn expect_the_plain_mix(strikes: [Strike], frame_count: FrameCount) {
+  var levels = List<F64>()
+  for at, frame in plain_mix(strikes, frame_count) {
+    fade = min(F64(min(at, frame_count - 1 - at)) / (0.3 * 44_100.0), 1.0)
+    levels.extend([frame.left * fade, frame.right * fade])
+  }
+
+  peak = levels.map(level => level.abs()).max() else panic("there are frames")
+  samples = samples_of(recorded(strikes, frame_count))
+  expect samples.size == levels.size
+  expect every at in 0..samples.size {
+    F64(samples[at]).is_near(levels[at] / peak * 0.89 * 32_767.0, 0.51)
+  }
+}
+
+test "a contest's file is the plain mix of all its strikes" {
+  duel = contest.compose(each(132.0, 1000.0), 20, 10, 1)
+  expect_the_plain_mix(strikes_of(duel), duel.frame_count)
+}
+
+test "no strike is lost at the edge of a block or of the file, or in a tie" {
+  frames = [0, 0, block_size - 1, block_size, block_size, block_size + 1, 3 * block_size - 1]
+  expect_the_plain_mix(frames.map(slam), 3 * block_size + each(0, 1, 1000))
 }
