@@ -36,3 +36,18 @@ pub fn difference(sound: [F64], other: [F64]) -> List<F64> {
 }
 
 pub fn decibels(ratio: F64) -> F64 { 20.0 * ratio.log10() }
+
+// Eases the samples in and out, so that a loud sound doesn't leak into the levels far from it.
+pub fn tapered(samples: [F64]) -> List<F64> {
+  List.filled_by(
+    samples.size,
+    at => samples[at] * (1.0 - (tau * F64(at) / F64(samples.size)).cos()),
+  )
+}
+
+// How many times `pattern` is in the samples.
+pub fn multiple_of(samples: [F64], pattern: [F64]) -> F64 {
+  var along = 0.0
+  for at, sample in samples { along += sample * pattern[at] }
+  along / pattern.sum(level => level * level)
+}

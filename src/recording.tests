@@ -1,7 +1,5 @@
-import ./body { Body }
 import ./form
-import ./hole { Hole }
-import ./room { Room }
+import ./plain
 
 fn recorded(strikes: [Strike], frame_count: FrameCount) -> List<u8> {
   var bytes = List<u8>()
@@ -39,28 +37,9 @@ test "every strike is in order, and inside the file" (tempo: form.Tempo, extra_s
   expect frames[0] >= fade_frames and frames[frames.size - 1] < duel.frame_count - fade_frames
 }
 
-// The whole sound in one piece, with no blocks, no clock and no Instrument.
-fn plain_mix(strikes: [Strike], frame_count: Int) -> List<Frame> {
-  var frames = List.filled(frame_count, Frame {}), body = Body(), room = Room(), hole = Hole()
-  ends = strikes.map(struck => struck.frame) + [frame_count]
-  for at, struck in strikes {
-    body.hit(struck)
-    body.sound(edit frames[struck.frame..ends[at + 1]])
-  }
-
-  room.sound(edit frames)
-  hole.sound(edit frames[..ends[0]])
-  for at, struck in strikes {
-    hole.hit(struck)
-    hole.sound(edit frames[struck.frame..ends[at + 1]])
-  }
-
-  frames
-}
-
 fn expect_the_plain_mix(strikes: [Strike], frame_count: FrameCount) {
   var levels = List<F64>()
-  for at, frame in plain_mix(strikes, frame_count) {
+  for at, frame in plain.mix(strikes, frame_count) {
     fade = min(F64(min(at, frame_count - 1 - at)) / (0.3 * 44_100.0), 1.0)
     levels.extend([frame.left * fade, frame.right * fade])
   }

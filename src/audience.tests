@@ -1,0 +1,95 @@
+// Listens to whole contests, strike by strike, in the ear that each strike is nearer to.
+import ./contest
+import ./instrument { Instrument }
+import ./listening { difference, left_ear, level_at, loudness, multiple_of, right_ear, tapered }
+import ./plain
+import ./recording
+import ./strike { Strike }
+import ./wav { Frame }
+
+// One cycle of 98 Hz, in frames. That's about a hundredth of a second.
+const cycle = 450
+
+fn near_ear(frames: [Frame], strike: Strike) -> List<F64> {
+  if strike.pan < 0.0 { left_ear(frames) } else { right_ear(frames) }
+}
+
+// Whether one of the note's harmonics is louder than all else at that pitch, for some four cycles.
+// That measures a band of about 40 Hz, which is as finely as the ear sorts low sounds. A thud can
+// land right on any one harmonic, but it's soon over.
+fn stands_out(note: [F64], rest: [F64]) -> Bool {
+  any start in 0..=note.size / cycle - 4 {
+    heard = tapered(note[start * cycle..][..4 * cycle])
+    over = tapered(rest[start * cycle..][..4 * cycle])
+    [98.0, 196.0, 294.0, 392.0].any(hertz => level_at(heard, hertz) > level_at(over, hertz))
+  }
+}
+
+// The places of the strikes whose first tenth of a second doesn't let the hole's note be heard.
+fn drowning_strikes(duel: contest.Contest) -> List<Int> {
+  strikes = recording.strikes_of(duel)
+  hole = plain.hole_alone(strikes, duel.frame_count)
+  body = plain.body_in_room(strikes, duel.frame_count)
+  var drowning = List<Int>()
+  for at, strike in strikes {
+    note = near_ear(hole[strike.frame..][..10 * cycle], strike)
+    rest = near_ear(body[strike.frame..][..10 * cycle], strike)
+    if loudness(note) < loudness(rest) / 10.0 or not stands_out(note, rest) { drowning.push(at) }
+  }
+
+  drowning
+}
+
+test "the hole's note stands out in every strike of a contest" {
+  set_time_limit(120s)
+  (tempo, seconds) = each((132.0, 75), (132.0, 20), (40.0, 45), (400.0, 30), (1000.0, 20))
+  expect drowning_strikes(contest.compose(tempo, seconds, 5, 1)) == []
+}
+
+// What would be heard next, which leaves the instrument as it is.
+fn going_on(instrument: Instrument, strikes: [Strike], count: Size) -> List<Frame> {
+  var twin = copy instrument
+  twin.play(strikes, count)
+}
+
+// Earlier strikes keep the note loud, so a strike's own share only shows when it's taken away.
+test "every strike of a contest adds the hole's note, in its own ear" {
+  set_time_limit(120s)
+  strikes = recording.strikes_of(contest.compose(132.0, 20, 5, 1))
+  hum = left_ear(going_on(Instrument(), [], 13 * cycle))
+  var instrument = Instrument()
+  for at, strike in strikes {
+    _ = instrument.play(strikes, strike.frame - instrument.now)
+    struck = near_ear(going_on(instrument, strikes[..at + 1], 19 * cycle), strike)
+    spared = near_ear(going_on(instrument, strikes[..at], 19 * cycle), strike)
+
+    // The first instant belongs to the impact.
+    added = difference(struck, spared)[7 * cycle..]
+    expect multiple_of(added, hum[strike.frame % cycle..][..added.size]) > 0.5
+  }
+}
+
+// What a strike adds to the earlier ones' sound. It's compared with a touch of no strength, which
+// retunes whatever is still ringing in the same way.
+fn impact(instrument: Instrument, earlier: [Strike], strike: Strike) -> List<F64> {
+  touch = Strike { ..strike, strength: 0.0 }
+  difference(
+    near_ear(going_on(instrument, earlier + [strike], 5 * cycle), strike),
+    near_ear(going_on(instrument, earlier + [touch], 5 * cycle), strike),
+  )
+}
+
+test "every strike of a contest rings as it would alone, whatever is ringing already" {
+  set_time_limit(120s)
+  strikes = recording.strikes_of(contest.compose(132.0, 20, 5, 1))
+  var instrument = Instrument(), unstruck = Instrument()
+  for at, strike in strikes {
+    _ = instrument.play(strikes, strike.frame - instrument.now)
+    _ = unstruck.play([], strike.frame - unstruck.now)
+    alone = impact(unstruck, [], strike)
+    in_contest = impact(instrument, strikes[..at], strike)
+
+    // Only the noise of the contact differs, since that's random.
+    expect loudness(difference(in_contest, alone)) < 0.4 * loudness(alone)
+  }
+}
