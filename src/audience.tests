@@ -26,10 +26,10 @@ fn stands_out(note: [F64], rest: [F64]) -> Bool {
 }
 
 // The places of the strikes whose first tenth of a second doesn't let the hole's note be heard.
-fn drowning_strikes(duel: contest.Contest) -> List<Int> {
-  strikes = recording.strikes_of(duel)
-  hole = plain.hole_alone(strikes, duel.frame_count)
-  body = plain.body_in_room(strikes, duel.frame_count)
+fn drowning_strikes(strikes: [Strike]) -> List<Int> {
+  end = strikes[strikes.size - 1].frame + 10 * cycle
+  hole = plain.hole_alone(strikes, end)
+  body = plain.body_in_room(strikes, end)
   var drowning = List<Int>()
   for at, strike in strikes {
     note = near_ear(hole[strike.frame..][..10 * cycle], strike)
@@ -43,7 +43,16 @@ fn drowning_strikes(duel: contest.Contest) -> List<Int> {
 test "the hole's note stands out in every strike of a contest" {
   set_time_limit(120s)
   (tempo, seconds) = each((132.0, 75), (132.0, 20), (40.0, 45), (400.0, 30), (1000.0, 20))
-  expect drowning_strikes(contest.compose(tempo, seconds, 5, 1)) == []
+  expect drowning_strikes(recording.strikes_of(contest.compose(tempo, seconds, 5, 1))) == []
+}
+
+// A search of 2,250 contests found these. Each once covered the note while it was still doughy.
+test "thuds that leave no gap don't drown the hole's note" {
+  set_time_limit(120s)
+  (tempo, seconds, stubbornness, seed) =
+    each((936.0, 89, 5, 523), (902.0, 231, 9, 244), (866.0, 180, 0, 119), (555.0, 105, 8, 360))
+  strikes = recording.strikes_of(contest.compose(tempo, seconds, stubbornness, seed))
+  expect drowning_strikes(strikes[..700]) == []
 }
 
 // What would be heard next, which leaves the instrument as it is.
@@ -65,7 +74,7 @@ test "every strike of a contest adds the hole's note, in its own ear" {
 
     // The first instant belongs to the impact.
     added = difference(struck, spared)[7 * cycle..]
-    expect multiple_of(added, hum[strike.frame % cycle..][..added.size]) > 0.5
+    expect multiple_of(added, hum[strike.frame % cycle..][..added.size]) > 0.8
   }
 }
 

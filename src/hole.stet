@@ -39,8 +39,8 @@ pub fn Hole.hit(edit self, strike: Strike) {
   // No strike disturbs the note's cycle.
   claim @phase == old @phase
 
-  // Even the lightest touch gets a clear share.
-  level = strike.panned(0.02 + 0.025 * strike.strength)
+  // Even the lightest touch gets a clear share. With less, the fastest thuds would drown the note.
+  level = strike.panned(0.028 + 0.035 * strike.strength)
   @swell = @swell.plus(level)
   @onset = @onset.plus(level)
 }
