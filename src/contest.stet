@@ -55,6 +55,9 @@ fn blows_to_cover(distance: Int, stubbornness: Stubbornness) -> Blows {
 }
 
 pub fn compose(tempo: Tempo, seconds: Seconds, stubbornness: Stubbornness, seed: Int) -> Contest {
+  // Only a length that's too short for the tempo is refused.
+  claim fails == (seconds < form.shortest_seconds(tempo))
+  claim if succeeds { random.new(seed) called }
   claim if succeeds { result.comeback.end == final_shape(stubbornness) }
   claim if succeeds { result.frame_count == seconds * 44_100 }
 

@@ -21,6 +21,23 @@ Options is cli.Cli {
   out as "-o --out FILE"
 }
 
+// The contest is composed from just the settings that were given.
+claim before contest.compose(tempo, seconds, stubbornness, seed) {
+  any cli.read<Options>(_, _, _, _, _) returned options {
+    identical(tempo, options.tempo)
+      and seconds == options.length
+      and stubbornness == options.stubbornness
+      and seed == options.seed
+  }
+}
+
+// What's recorded is all of that contest.
+claim before recording.write(strikes, frame_count, _) {
+  any contest.compose(_, _, _, _) returned duel {
+    identical(strikes, recording.strikes_of(duel)) and frame_count == duel.frame_count
+  }
+}
+
 fn main() -> u8 {
   options = cli.read<Options>("duel") catch e { return cli.report(e) }
   duel = contest.compose(

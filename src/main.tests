@@ -38,3 +38,21 @@ test "a file that can't be written is reported" with scenarios {
     expect outcome.stderr == "duel: \"missing/duel.wav\": no such file or folder\n"
   })
 }
+
+fn file_of(tempo: Tempo, seconds: Seconds, stubbornness: Stubbornness, seed: Int) -> List<u8> {
+  duel = contest.compose(tempo, seconds, stubbornness, seed)
+  var bytes = List<u8>()
+  recording.write(recording.strikes_of(duel), duel.frame_count, piece => bytes.extend(piece))
+  bytes
+}
+
+test "the file and the commentary are those of the contest that was asked for" with scenarios {
+  (tempo, seconds, stubbornness, seed) = each((132.5, 21, 0, 7), (999.0, 20, 10, -1_234_567))
+  expected = file_of(tempo, seconds, stubbornness, seed)
+  described = commentary.describe(contest.compose(tempo, seconds, stubbornness, seed))
+  with_tool(() => {
+    outcome = run_command("-t {tempo} -l {seconds} -s {stubbornness} --seed {seed} -o asked.wav")
+    expect outcome == CommandResult { exit_code: 0, stderr: "{described}\n" }
+    expect read_file_bytes("asked.wav") == expected
+  })
+}

@@ -26,6 +26,21 @@ def brightness(samples):
     return loudness(changes) / loudness(samples) * RATE / math.tau
 
 
+def record(*settings):
+    command = [os.environ["PROGRAM"], *map(str, settings), "--out", "-"]
+    return subprocess.run(command, check=True, capture_output=True).stdout
+
+
+def final_shape(stubbornness):
+    """How far the thing has got toward a mug, in percent, by the pitch of the teaspoon's last tap."""
+    samples = array.array("h", record("-l", 20, "-s", stubbornness)[44:])
+    last_tap = samples[0::2][-RATE:][: RATE // 10]
+
+    # The rim's clink slides from 790 Hz on a doughnut to 1,976 Hz on a mug.
+    shapes = [tenths / 10 for tenths in range(600, 1001, 2)]
+    return max(shapes, key=lambda shape: level_at(last_tap, 790 * (1976 / 790) ** (shape / 100)))
+
+
 def listen(tempo, length, stubbornness):
     settings = ["-t", str(tempo), "-l", str(length), "-s", str(stubbornness)]
     run = subprocess.run([os.environ["PROGRAM"], *settings], check=True, capture_output=True)
@@ -71,3 +86,13 @@ def listen(tempo, length, stubbornness):
 listen(tempo=132, length=75, stubbornness=5)
 listen(tempo=90, length=60, stubbornness=10)
 listen(tempo=200, length=30, stubbornness=0)
+
+# Each step of stubbornness can be heard in the mug that wins, from 98% down to 71%.
+for stubbornness in range(11):
+    shape = final_shape(stubbornness)
+    assert abs(shape - (98 - 2.7 * stubbornness)) < 0.5, (stubbornness, shape)
+
+# Each seed gives a file of its own, and the defaults are those in README.md.
+seeds = [-1, 0, 1, 2, 3, 2**32 + 1, 2**63 - 1, -(2**63)]
+assert len({record("-l", 20, "--seed", seed) for seed in seeds}) == len(seeds)
+assert record() == record("-t", 132, "-l", 75, "-s", 5, "--seed", 1)
