@@ -24,6 +24,9 @@ pub type Contest {
   claim @climb.start <= percent and @roll.start == @climb.end and @comeback.start == @roll.end
   // It has turned to china when the roll starts, and the roll pounds it exactly halfway back.
   claim @roll.start > 70 * percent and 2 * @roll.end == @climb.start + @roll.start
+  // The roll is all the right drummer's, and the left drummer strikes the last blow.
+  claim every blow in @roll.blows { blow.stroke.drummer is :right }
+  claim @comeback.blows.last() is some(blow) and blow.stroke.drummer is :left
   // The mug always wins.
   claim @comeback.end > 70 * percent
 
@@ -123,6 +126,10 @@ fn Drummers.last_slam(edit self) -> List<Stroke> {
 }
 
 fn Drummers.play(edit self, drummer: Drummer, take played: Phrase) -> List<Stroke> {
+  // Every note of the phrase is played, by the drummer whose turn it is.
+  claim result.size == phrase.note_count(played)
+  claim every stroke in result { stroke.drummer == drummer }
+
   var strokes = List<Stroke>()
   for at, slot in played {
     if slot is some(note) {

@@ -39,7 +39,7 @@ pub fn embellish(call: [Note?], slots_per_beat: Int, notes: Int, edit rng: Rng) 
   require note_count(call) < notes <= call.size
 
   claim repeats(result, call)
-  claim note_count(result) > note_count(call)
+  claim note_count(result) == notes > note_count(call)
 
   // Slams are eased, which leaves the next `hammer` something to top.
   var answer: Phrase = call.map(slot => slot.map(note => eased(note)))
@@ -57,6 +57,7 @@ pub fn hammer(call: [Note?], slots_per_beat: Int, notes: Int, edit rng: Rng) -> 
   require 1 <= notes <= note_count(call)
 
   claim repeats(call, result)
+  claim result.size == call.size and note_count(result) == notes
   claim every slot in result {
     if slot is some(note) { note.force is :slam }
   }

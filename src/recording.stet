@@ -17,13 +17,15 @@ const fade_frames = wav.frames_in(0.3)
 pub fn strikes_of(contest: Contest) -> List<Strike> {
   spec blows = contest.blows()
   claim result.size > blows.size
-  claim every at in 0..blows.size {
-    result[at].shape == blows[at].before and result[at].frame == blows[at].stroke.frame
-  }
+  claim every at in 0..blows.size { result[at].sounds(blows[at]) }
+
+  // The tone never moves by more than a hundredth of the way between two strikes.
+  claim every at in 1..result.size { (result[at].shape - result[at - 1].shape).abs() <= percent }
 
   // After the last blow, the tone is a mug's, and it never changes again.
   claim every at in blows.size..result.size {
     result[at].beater is :teaspoon
+      and result[at].spot is :rim
       and result[at].shape == contest.comeback.end
       and result[at].shape > 70 * percent
   }

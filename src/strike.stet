@@ -26,9 +26,19 @@ pub fn pan_of(drummer: Drummer) -> F64 {
   if drummer is :left { -0.8 } else { 0.8 }
 }
 
+// The strike is the blow as it was played, on the shape that it met, in its drummer's ear.
+pub spec fn Strike.sounds(self, blow: Blow) -> Bool {
+  @frame == blow.stroke.frame
+    and @shape == blow.before
+    and @beater is :stick
+    and @spot == blow.stroke.note.spot
+    and @strength == blow.stroke.note.force.strength
+    and if blow.stroke.drummer is :left { -1.0 <= @pan < -0.5 } else { 0.5 < @pan <= 1.0 }
+}
+
 // A blow sounds the shape that it meets. Its dent is heard in the next one.
 pub fn of_blow(blow: Blow) -> Strike {
-  claim result.shape == blow.before and result.frame == blow.stroke.frame
+  claim result.sounds(blow)
 
   stroke = blow.stroke
   Strike {

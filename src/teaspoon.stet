@@ -18,7 +18,9 @@ const taps_per_second = 14
 // The teaspoon's strikes, between two frames.
 pub fn victory_lap(mug: Shape, start: Int, end: Int) -> List<Strike> {
   claim result.size >= 3
-  claim every tap in result { tap.shape == mug and tap.beater is :teaspoon }
+  claim every tap in result {
+    tap.shape == mug and tap.beater is :teaspoon and tap.spot is :rim
+  }
 
   last_tap = end - last_ring
   circuit_frames = last_tap - toast_frames - (start + pause)
