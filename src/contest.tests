@@ -115,3 +115,32 @@ test "at the usual tempo, half a minute needs nothing quicker than thirty-second
     expect blows[at].stroke.frame - blows[at - 1].stroke.frame >= 2505
   }
 }
+
+test "turns last four beats before the roll and two after it, and the roll 6 to 12" (
+  tempo: Tempo,
+  extra: ExtraSeconds,
+  stubbornness: Stubbornness,
+) {
+  duel = contest_of(tempo, extra, stubbornness, 1)
+  roll_start = duel.roll.blows[0].stroke.frame
+  starts = phrases_of(duel).map(strokes => strokes[0].frame)
+  for at in 1..starts.size {
+    beats = F64(starts[at] - starts[at - 1]) / 44_100.0 * tempo / 60.0
+    if starts[at - 1] == roll_start {
+      expect 5.99 < beats < 12.01
+    } else {
+      expect beats.is_near(if starts[at - 1] < roll_start { 4.0 } else { 2.0 }, 0.001)
+    }
+  }
+}
+
+test "a new motif is slammed out at least every seventh turn" (extra: ExtraSeconds, seed: Int) {
+  duel = contest_of(132.0, extra, 5, seed)
+  var motif_turns = 0
+  for strokes in phrases_of(duel) {
+    // The roll is no turn.
+    if strokes[0].frame == duel.roll.blows[0].stroke.frame { continue }
+    motif_turns = if strokes[0].note.force is :slam { 1 } else { motif_turns + 1 }
+    expect motif_turns <= 7
+  }
+}

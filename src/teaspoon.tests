@@ -22,3 +22,12 @@ test "the spoon goes along the rim from the left ear to the right, and back" {
     expect 0.0 <= step < 0.2
   }
 }
+
+test "the lap ends with three taps in the middle" (frame_count: LapFrames) {
+  toasted = victory_lap(80 * percent, 0, frame_count).last_items(4).map(tap => tap.pan == 0.0)
+  expect toasted == [false, true, true, true]
+}
+
+test "no tap is too light to hear" (frame_count: LapFrames) {
+  expect victory_lap(80 * percent, 0, frame_count).all(tap => tap.strength >= 0.3)
+}
