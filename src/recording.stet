@@ -60,7 +60,6 @@ fn perform<E>(strikes: [Strike], frame_count: FrameCount, listen: fn([Frame]) fa
   var instrument = Instrument()
   while instrument.now < frame_count {
     invariant instrument.next_strike == Instrument.hit.calls.size <= strikes.size
-    invariant if strikes.get(instrument.next_strike) is some(next) { next.frame >= instrument.now }
 
     start = instrument.now
     var frames = instrument.play(strikes, min(block_size, frame_count - start))

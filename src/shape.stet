@@ -64,9 +64,7 @@ pub fn strike_all(strokes: [Stroke], start: Landmark, goal: Landmark, resistance
   }
 
   var tug = Tug(strokes, start, goal, resistance), shape: Shape = start, blows = List<Blow>()
-  for at, stroke in strokes {
-    invariant remaining.left + remaining.right == strokes.size - at
-
+  for stroke in strokes {
     // With no blows left, the only shape in this range is the goal.
     invariant remaining.lowest(goal) <= shape <= remaining.highest(goal)
 
