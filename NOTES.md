@@ -8,15 +8,20 @@
   contest is over and it dents nothing.
 - What if the length is too short for small steps? Here the steps win, and a length under 20 seconds
   is refused.
+- When can the hole's note "be heard" in a strike? Here it's judged in the nearer ear, over the
+  strike's first tenth of a second. The note has to be at least a tenth as loud as the rest of the
+  sound, and for some 40 ms one of its harmonics has to be louder than all else at that pitch. The
+  instant of impact may cover it.
 
 ## Rules that must always hold
 1. The mug always wins.
 2. The tone changes only through blows. Every blow dents the thing, the left drummer's toward a mug
    and the right drummer's toward a doughnut, and never by more than a hundredth of the whole way.
+   Every blow is heard.
 3. The hole's note keeps its pitch, hums throughout, and can be heard in every strike.
 4. The drummers take turns, each in their own ear, and each phrase copies and tops the one before.
 5. A furious roll pounds the china halfway back, and a teaspoon's lap comes last.
-6. The file is a WAV of exactly the length that I asked for, and it never clips.
+6. The file is a WAV of the contest that I asked for, of exactly that length, and it never clips.
 
 ## Other rules
 - A phrase tops the last by playing all of it with more notes, or by picking out some of its notes

@@ -40,29 +40,59 @@ blows and the `teaspoon` on the `body`, in the `room`, over the `hole`. `recordi
 
 ## What's proved
 
-These hold for every contest that gets written:
+These hold for every run that doesn't panic.
 
+The contest:
+
+- It's composed from just the tempo, length, stubbornness and seed that the command read, and that
+  contest is the one that's handed to the synthesizer. What the tempo and the seed do to the rhythms
+  is only tested.
 - It starts as a doughnut and ends more than 70% mug, by less when the doughnut is more stubborn.
 - Every blow dents it in its drummer's direction, by at most 1%, and nothing else changes the shape.
-- The roll starts above 70%, and ends exactly halfway back to the start.
-- The synthesizer is given every blow with the shape that it met, and then the teaspoon's taps on
-  the finished mug.
-- The hole's oscillator goes round once in 450 samples, and a strike doesn't move it. That its
-  note comes through in the mix is only tested.
-- The sizes in the WAV header are right for the number of samples that it's given.
+- The roll is all the right drummer's. It starts above 70%, and ends exactly halfway back to the
+  start. The left drummer strikes the last blow.
+- Embellishing a phrase keeps all its notes and adds more, hammering slams as many of its notes as
+  were asked for and plays no others, and a roll keeps its notes and leaves no gaps. That each turn
+  does one of these to the turn before is only tested.
 
-Of the three ways to top a phrase, it's proved that embellishing keeps all its notes and adds more,
-that hammering slams only notes that it had, and that a roll keeps its notes and leaves no gaps.
+The synthesizer:
 
-## What's only tested or checked
+- It's given every blow, with its time, spot and strength, the shape that it met and its drummer's
+  side. Then come the teaspoon's taps, on the rim of the finished mug. No two strikes in a row are
+  more than 1% apart in shape.
+- Each of those strikes is passed to both the body and the hole, once, in order and on its own
+  sample. That they then make a sound is only tested.
+- A strike sets every resonance to the pitch and ring time that `tone` gives for its exact shape,
+  and nothing changes them until the next strike. How loud each one is, and that `tone` itself moves
+  smoothly, are only tested.
+- The hole's oscillator goes round once in 450 samples, from the first to the last, whatever is
+  played. That its note comes through in the mix is only tested.
+- The sizes in the WAV header are right for the number of samples that it's given. That the file
+  then holds those samples is only tested.
 
-It's checked on every run that the plan has enough blows to reach the mug, and that no sample clips.
-That those checks pass is tested.
+## What's checked on every run
 
-The rest is tested too: that the drummers alternate on the beat, each topping the phrase before;
-that the file has the right length; and everything about how it sounds. That includes thuds turning
-to clinks, each drummer's ear, the hole's pitch and its level in each strike, and that a dent moves
-no resonance by more than 20 cents or 1 dB. The tests measure the sound, and no person has listened.
+The plan has enough blows to reach the mug, the strikes are in order and inside the file, and no
+sample clips. If one of these failed, the command would panic. That they pass is tested.
+
+## What's only tested
+
+The proofs stop short of the samples, so everything about how it sounds is only tested. The tests
+measure the sound, and no person has listened.
+
+- **Small steps.** At every whole percent, the largest dent changes a strike's sound by less than 8%
+  in brightness and half a decibel in loudness. Each tenth of a percent changes the waveform, but
+  only a little. At every tenth, the largest dent moves no resonance by more than 20 cents or 1 dB.
+- **Every strike is sounded.** In one whole contest, each strike rings as it would alone, and adds
+  the hole's note in its own ear. In two, every sample of the file matches a plain mix of all the
+  strikes (src/plain.tests), which uses the real body, room and hole.
+- **The hole's note is heard.** In five whole contests, at tempos from 40 to 1000, and in the start
+  of the four hardest that a search found, it stands out in every strike, as NOTES.md defines that.
+  The margin is thinnest, about half a decibel, in the doughy start of a contest at a tempo near 870.
+- **The settings are heard.** The pitch of the last clink gives the right mug for each stubbornness,
+  and eight seeds give eight files.
+- **The rest:** the drummers alternate on the beat, each in their own ear and each topping the phrase
+  before; thuds turn to clinks; the hole keeps its pitch; and the file has the right length.
 
 test/listen.py measures files from the built program. slow/longest.sh writes the longest contest,
-which takes about three and a half minutes and 180 MB.
+which takes up to about five minutes, and 180 MB.
