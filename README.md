@@ -87,7 +87,7 @@ measure the sound, and no person has listened.
   the hole's note in its own ear. In two, every sample of the file matches a plain mix of all the
   strikes (src/plain.tests), which uses the real body, room and hole.
 - **The hole's note is heard.** In five whole contests, at tempos from 40 to 1000, and in the start
-  of the four hardest that a search found, it stands out in every strike, as NOTES.md defines that.
+  of four that once drowned it, it stands out in every strike, as NOTES.md defines that.
   The margin is thinnest, about half a decibel, in the doughy start of a contest at a tempo near 870.
 - **The settings are heard.** The pitch of the last clink gives the right mug for each stubbornness,
   and eight seeds give eight files.
