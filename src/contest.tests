@@ -90,6 +90,15 @@ test "a more stubborn doughnut wins back more ground" {
   expect 0 < won[0] < won[1] < won[2]
 }
 
+// The roll is left out, since it always goes halfway back.
+fn pushback(contest: Contest) -> Int {
+  ground_won_back(contest.climb) + ground_won_back(contest.comeback)
+}
+
+test "a more stubborn doughnut pushes back harder when time is short" {
+  expect pushback(compose(132.0, 35, 4, 1)) < pushback(compose(132.0, 35, 8, 1))
+}
+
 fn smallest_dent(contest: Contest) -> Int {
   dents = contest.blows().map(blow => (blow.after - blow.before).abs())
   dents.min() else panic("a contest has blows")
