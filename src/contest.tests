@@ -99,6 +99,19 @@ test "a more stubborn doughnut pushes back harder when time is short" {
   expect pushback(compose(132.0, 35, 4, 1)) < pushback(compose(132.0, 35, 8, 1))
 }
 
+fn expect_each_step_to_push_harder(tempo: Tempo, extra: ExtraSeconds, seed: Int) {
+  won = List.filled_by(11, stubbornness => pushback(contest_of(tempo, extra, stubbornness, seed)))
+  for at in 1..won.size { expect 0 < won[at - 1] < won[at] }
+}
+
+test "each step of stubbornness pushes back harder" (tempo: Tempo, extra: ExtraSeconds, seed: Int) {
+  expect_each_step_to_push_harder(tempo, extra, seed)
+}
+
+test "each step of stubbornness pushes back harder in the tightest contests" {
+  expect_each_step_to_push_harder(each(60.0, 105.0, 132.0), each(0..50), 1)
+}
+
 fn smallest_dent(contest: Contest) -> Int {
   dents = contest.blows().map(blow => (blow.after - blow.before).abs())
   dents.min() else panic("a contest has blows")
