@@ -22,6 +22,7 @@
 4. The drummers take turns, each in their own ear, and each phrase copies and tops the one before.
 5. A furious roll pounds the china halfway back, and a teaspoon's lap comes last.
 6. The file is a WAV of the contest that I asked for, of exactly that length, and it never clips.
+7. A more stubborn doughnut wins back more ground outside the roll, and loses more narrowly.
 
 ## Other rules
 - A phrase tops the last by playing all of it with more notes, or by picking out some of its notes
@@ -29,9 +30,10 @@
   seventh turn.
 - Phrases last four beats before the roll, and two after it. The left drummer plays the first and
   the last, and adds a closing slam.
-- There's one roll, however long the contest. It lasts 6 to 12 beats.
+- There's one roll, however long the contest. It lasts 6 to 9 beats.
 - A contest needs room for 25 beats, besides half a second of hum and 4.5 seconds for the teaspoon.
   A shorter one is refused.
+- The stubbornness changes the dents, and not the rhythms.
 - When time is short the phrases get busier, and the right drummer's blows dent less.
 - The teaspoon keeps its own time, whatever the tempo. It goes once around the rim, from the left,
   and ends with three taps in the middle.

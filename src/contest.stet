@@ -40,6 +40,9 @@ pub fn Contest.blows(self) -> List<Blow> {
 // How close to a mug the left drummer gets before the roll.
 fn peak(stubbornness: Stubbornness) -> Landmark { (90 - stubbornness) * percent }
 
+// Where the roll leaves it.
+fn setback(stubbornness: Stubbornness) -> Landmark { (fresh_doughnut + peak(stubbornness)) / 2 }
+
 fn final_shape(stubbornness: Stubbornness) -> Landmark {
   mug_line + percent + (10 - stubbornness) * 27 * (percent / 10)
 }
@@ -52,9 +55,17 @@ pub proof fn stubbornness_narrows_the_win(meeker: Stubbornness, firmer: Stubborn
 fn resistance(stubbornness: Stubbornness) -> Int { (5 + 4 * stubbornness) * (percent / 100) }
 
 // The left drummer needs more than the bare minimum, to make up for the right drummer's blows.
-fn blows_to_cover(distance: Int, stubbornness: Stubbornness) -> Blows {
-  bare = distance.ceil_div(shape.max_dent)
-  Blows { least: bare * 120 / 100, wanted: bare * (130 + 5 * stubbornness) / 100 }
+// This is enough for every stubbornness, so that they all get the same strokes. A more stubborn
+// doughnut's journey is shorter, and so always leaves more blows to spare for pushing back.
+fn blows_to_cover(distance: fn(Stubbornness) -> Int) -> Blows {
+  var least = 0, wanted = 0
+  for stubbornness in 0..=10 {
+    bare = distance(stubbornness).ceil_div(shape.max_dent)
+    least = max(least, bare * 120 / 100)
+    wanted = max(wanted, bare * (130 + 5 * stubbornness) / 100)
+  }
+
+  Blows { least, wanted }
 }
 
 pub fn compose(tempo: Tempo, seconds: Seconds, stubbornness: Stubbornness, seed: Int) -> Contest {
@@ -65,12 +76,11 @@ pub fn compose(tempo: Tempo, seconds: Seconds, stubbornness: Stubbornness, seed:
   claim if succeeds { result.frame_count == seconds * 44_100 }
 
   high = peak(stubbornness)
-  halfway = (fresh_doughnut + high) / 2
+  halfway = setback(stubbornness)
   finish = final_shape(stubbornness)
   layout = form.plan(tempo, seconds, Needs {
-    climb: blows_to_cover(high - fresh_doughnut, stubbornness),
-    comeback: blows_to_cover(finish - halfway, stubbornness),
-    extra_roll_beats: stubbornness / 3,
+    climb: blows_to_cover(level => peak(level) - fresh_doughnut),
+    comeback: blows_to_cover(level => final_shape(level) - setback(level)),
   })
 
   var drummers = Drummers { layout, rng: random.new(seed) }

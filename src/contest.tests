@@ -131,6 +131,15 @@ test "the seed chooses the rhythms" {
   expect phrases_of(compose(132.0, 30, 5, 1)) != phrases_of(compose(132.0, 30, 5, 2))
 }
 
+test "the stubbornness changes the dents, and not the rhythms" (
+  tempo: Tempo,
+  extra: ExtraSeconds,
+  stubbornness: Stubbornness,
+) {
+  expect phrases_of(contest_of(tempo, extra, stubbornness, 1))
+    == phrases_of(contest_of(tempo, extra, 5, 1))
+}
+
 test "at the usual tempo, half a minute needs nothing quicker than thirty-second notes" {
   blows = compose(132.0, 30, each(0..=10), 1).blows()
   for at in 1..blows.size {
@@ -138,7 +147,7 @@ test "at the usual tempo, half a minute needs nothing quicker than thirty-second
   }
 }
 
-test "turns last four beats before the roll and two after it, and the roll 6 to 12" (
+test "turns last four beats before the roll and two after it, and the roll 6 to 9" (
   tempo: Tempo,
   extra: ExtraSeconds,
   stubbornness: Stubbornness,
@@ -149,7 +158,7 @@ test "turns last four beats before the roll and two after it, and the roll 6 to 
   for at in 1..starts.size {
     beats = F64(starts[at] - starts[at - 1]) / 44_100.0 * tempo / 60.0
     if starts[at - 1] == roll_start {
-      expect 5.99 < beats < 12.01
+      expect 5.99 < beats < 9.01
     } else {
       expect beats.is_near(if starts[at - 1] < roll_start { 4.0 } else { 2.0 }, 0.001)
     }

@@ -41,7 +41,7 @@ pub data Turn { starts_rally: Bool, notes: Int }
 pub data Blows { least: Int, wanted: Int }
 
 // What the doughnut's resistance asks of the form.
-pub data Needs { climb: Blows, comeback: Blows, extra_roll_beats: Int }
+pub data Needs { climb: Blows, comeback: Blows }
 
 pub data Form {
   tempo: Tempo,
@@ -68,9 +68,7 @@ pub fn plan(tempo: Tempo, seconds: Seconds, needs: Needs) -> Form {
   shortest = shortest_seconds(tempo)
   if seconds < shortest { fail TooShort { shortest } }
 
-  beats = beats_in(seconds, tempo)
-  least_roll = min_roll_beats + min(needs.extra_roll_beats, (beats - min_beats) / 16)
-  traded = beats - least_roll - last_slam_beats
+  traded = beats_in(seconds, tempo) - min_roll_beats - last_slam_beats
   split = best_split(traded, needs)
 
   var slots_per_beat = 8
@@ -84,7 +82,7 @@ pub fn plan(tempo: Tempo, seconds: Seconds, needs: Needs) -> Form {
     slots_per_beat *= 2
   }
 
-  Form { tempo, slots_per_beat, climb, roll_beats: least_roll + split.spare_beats, comeback }
+  Form { tempo, slots_per_beat, climb, roll_beats: min_roll_beats + split.spare_beats, comeback }
 }
 
 data Split { climb_turns: Int, comeback_turns: Int, spare_beats: Int }

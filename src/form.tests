@@ -1,7 +1,6 @@
 const needs = Needs {
   climb: Blows { least: 120, wanted: 150 },
   comeback: Blows { least: 60, wanted: 75 },
-  extra_roll_beats: 2,
 }
 
 fn notes_of(turns: [Turn]) -> List<Int> { turns.map(turn => turn.notes) }
@@ -47,7 +46,7 @@ test "every form fills its time, and gives the left drummer the first and last t
       for turns in [form.climb, form.comeback] { expect turns.size >= 3 and turns.size % 2 == 1 }
 
       expect left_notes(form.climb) >= 120 and left_notes(form.comeback) >= 60
-      expect 6 <= form.roll_beats <= 11
+      expect 6 <= form.roll_beats <= 9
 
       beats = 4 * form.climb.size + form.roll_beats + 2 * form.comeback.size + 1
       lap_frames = seconds * 44_100 - form.frame_of(beats * form.slots_per_beat)
