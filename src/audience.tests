@@ -46,13 +46,21 @@ test "the hole's note stands out in every strike of a contest" {
   expect drowning_strikes(recording.strikes_of(contest.compose(tempo, seconds, 5, 1))) == []
 }
 
-// A search of 2,250 contests found these. Each once covered the note while it was still doughy.
+// Searches of thousands of contests found these, whose doughy starts cover the note the most.
 test "thuds that leave no gap don't drown the hole's note" {
   set_time_limit(120s)
-  (tempo, seconds, stubbornness, seed) =
-    each((936.0, 89, 5, 523), (902.0, 231, 9, 244), (866.0, 180, 0, 119), (555.0, 105, 8, 360))
+  (tempo, seconds, stubbornness, seed) = each(
+    (936.0, 89, 5, 523),
+    (902.0, 231, 9, 244),
+    (866.0, 180, 0, 119),
+    (555.0, 105, 8, 360),
+    (852.0, 379, 0, 257),
+    (889.0, 317, 8, 657),
+    (882.0, 1578, 10, 880),
+  )
+
   strikes = recording.strikes_of(contest.compose(tempo, seconds, stubbornness, seed))
-  expect drowning_strikes(strikes[..700]) == []
+  expect drowning_strikes(strikes[..2000]) == []
 }
 
 // What would be heard next, which leaves the instrument as it is.
