@@ -2,8 +2,10 @@
 import ./contest
 import ./instrument { Instrument }
 import ./listening { difference, left_ear, level_at, loudness, multiple_of, right_ear, tapered }
+import ./phrase { Spot }
 import ./plain
 import ./recording
+import ./shape { Shape, percent }
 import ./strike { Strike }
 import ./wav { Frame }
 
@@ -14,19 +16,21 @@ fn near_ear(frames: [Frame], strike: Strike) -> List<F64> {
   if strike.pan < 0.0 { left_ear(frames) } else { right_ear(frames) }
 }
 
-// Whether one of the note's harmonics is louder than all else at that pitch, for some four cycles.
-// That measures a band of about 40 Hz, which is as finely as the ear sorts low sounds. A thud can
-// land right on any one harmonic, but it's soon over.
-fn stands_out(note: [F64], rest: [F64]) -> Bool {
+const harmonics = List.filled_by(8, index => 98.0 * F64(index + 1))
+
+// Whether one of the note's harmonics is `margin` times as loud as all else at that pitch, for some
+// four cycles. That measures a band of about 40 Hz, which is as finely as the ear sorts low sounds.
+// A thud can land right on any one harmonic, but it's soon over.
+fn stands_out(note: [F64], rest: [F64], margin: F64) -> Bool {
   any start in 0..=note.size / cycle - 4 {
     heard = tapered(note[start * cycle..][..4 * cycle])
     over = tapered(rest[start * cycle..][..4 * cycle])
-    [98.0, 196.0, 294.0, 392.0].any(hertz => level_at(heard, hertz) > level_at(over, hertz))
+    harmonics.any(hertz => level_at(heard, hertz) > margin * level_at(over, hertz))
   }
 }
 
 // The places of the strikes whose first tenth of a second doesn't let the hole's note be heard.
-fn drowning_strikes(strikes: [Strike]) -> List<Int> {
+fn drowning_strikes(strikes: [Strike], margin: F64 = 1.0) -> List<Int> {
   end = strikes[strikes.size - 1].frame + 10 * cycle
   hole = plain.hole_alone(strikes, end)
   body = plain.body_in_room(strikes, end)
@@ -34,7 +38,9 @@ fn drowning_strikes(strikes: [Strike]) -> List<Int> {
   for at, strike in strikes {
     note = near_ear(hole[strike.frame..][..10 * cycle], strike)
     rest = near_ear(body[strike.frame..][..10 * cycle], strike)
-    if loudness(note) < loudness(rest) / 10.0 or not stands_out(note, rest) { drowning.push(at) }
+    if loudness(note) < loudness(rest) / 10.0 or not stands_out(note, rest, margin) {
+      drowning.push(at)
+    }
   }
 
   drowning
@@ -61,6 +67,30 @@ test "thuds that leave no gap don't drown the hole's note" {
 
   strikes = recording.strikes_of(contest.compose(tempo, seconds, stubbornness, seed))
   expect drowning_strikes(strikes[..2000]) == []
+}
+
+// In frames, from the quickest strokes at the fastest tempo to those of the slowest roll.
+type Gap = Int where 330 <= it <= 3150
+type Motif = List<Spot> where 1 <= it.size <= 16
+
+fn run_of_slams(shape: Shape, gap: Gap, motif: Motif) -> List<Strike> {
+  List.filled_by(32, at => Strike {
+    frame: at * gap,
+    shape,
+    beater: :stick,
+    spot: motif[at % motif.size],
+    strength: 1.0,
+    pan: strike.pan_of(:left),
+  })
+}
+
+// The rhythms that drown the note are too rare to find by drawing contests. So this plays harder
+// than any drummer does, and still wants 3 dB to spare.
+test "the hole's note clears an unbroken run of slams, on any shape" (gap: Gap, motif: Motif) {
+  set_time_limit(120s)
+  for step in 0..=25 {
+    expect drowning_strikes(run_of_slams(4 * step * percent, gap, motif), margin: 1.42) == []
+  }
 }
 
 // What would be heard next, which leaves the instrument as it is.
