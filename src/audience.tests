@@ -73,8 +73,9 @@ test "thuds that leave no gap don't drown the hole's note" {
 type Gap = Int where 330 <= it <= 3150
 type Motif = List<Spot> where 1 <= it.size <= 16
 
+// It lasts a third of a second, which is longer than a thud rings.
 fn run_of_slams(shape: Shape, gap: Gap, motif: Motif) -> List<Strike> {
-  List.filled_by(32, at => Strike {
+  List.filled_by(14_700 / gap, at => Strike {
     frame: at * gap,
     shape,
     beater: :stick,
