@@ -27,7 +27,7 @@
 ## Other rules
 - A phrase tops the last by playing all of it with more notes, or by picking out some of its notes
   and slamming them harder than any were played. The second way starts a new motif, at least every
-  seventh turn.
+  seventh turn, and the answer to it eases the slams to accents.
 - Phrases last four beats before the roll, and two after it. The left drummer plays the first and
   the last, and adds a closing slam.
 - There's one roll, however long the contest. It lasts 6 to 9 beats.

@@ -50,10 +50,12 @@ The contest:
 - It starts as a doughnut and ends more than 70% mug, by less when the doughnut is more stubborn.
 - Every blow dents it in its drummer's direction, by at most 1%, and nothing else changes the shape.
 - The roll is all the right drummer's. It starts above 70%, and ends exactly halfway back to the
-  start. The left drummer strikes the last blow.
-- Embellishing a phrase keeps all its notes and adds more, hammering slams as many of its notes as
-  were asked for and plays no others, and a roll keeps its notes and leaves no gaps. That each turn
-  does one of these to the turn before is only tested.
+  start. The left drummer slams the last blow.
+- Embellishing a phrase keeps all its notes, softens only its slams, to accents, and adds more.
+  Hammering slams as many of its notes as were asked for and plays no others, and a roll keeps its
+  notes and leaves no gaps. That each turn does one of these to the turn before is only tested.
+- A drummer plays just the notes of a phrase, in order, each with its spot and force. Their timing
+  is only tested.
 
 The synthesizer:
 

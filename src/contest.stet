@@ -24,9 +24,11 @@ pub type Contest {
   claim @climb.start <= percent and @roll.start == @climb.end and @comeback.start == @roll.end
   // It has turned to china when the roll starts, and the roll pounds it exactly halfway back.
   claim @roll.start > 70 * percent and 2 * @roll.end == @climb.start + @roll.start
-  // The roll is all the right drummer's, and the left drummer strikes the last blow.
+  // The roll is all the right drummer's, and the left drummer slams the last blow.
   claim every blow in @roll.blows { blow.stroke.drummer is :right }
-  claim @comeback.blows.last() is some(blow) and blow.stroke.drummer is :left
+  claim @comeback.blows.last() is some(blow)
+    and blow.stroke.drummer is :left
+    and blow.stroke.note.force is :slam
   // The mug always wins.
   claim @comeback.end > 70 * percent
 
@@ -136,8 +138,9 @@ fn Drummers.last_slam(edit self) -> List<Stroke> {
 }
 
 fn Drummers.play(edit self, drummer: Drummer, take played: Phrase) -> List<Stroke> {
-  // Every note of the phrase is played, by the drummer whose turn it is.
+  // Every note of the phrase is played as it's written, by the drummer whose turn it is.
   claim result.size == phrase.note_count(played)
+  claim result.map(stroke => stroke.note) == played.filter_map(slot => slot)
   claim every stroke in result { stroke.drummer == drummer }
 
   var strokes = List<Stroke>()

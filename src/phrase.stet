@@ -41,6 +41,14 @@ pub fn embellish(call: [Note?], slots_per_beat: Int, notes: Int, edit rng: Rng) 
   claim repeats(result, call)
   claim note_count(result) == notes > note_count(call)
 
+  // Each note is as hard as it was, except that a slam becomes an accent.
+  claim every at in 0..call.size {
+    if call[at] is some(note) {
+      result[at] is some(echo)
+        and if note.force is :slam { echo.force is :accent } else { echo.force == note.force }
+    }
+  }
+
   // Slams are eased, which leaves the next `hammer` something to top.
   var answer: Phrase = call.map(slot => slot.map(note => eased(note)))
   add_notes(edit answer, slots_per_beat, notes - note_count(call), edit rng)
@@ -90,7 +98,11 @@ pub fn roll(call: [Note?], slot_count: Int) -> Phrase {
 }
 
 fn add_notes(edit phrase: Phrase, slots_per_beat: Int, count: Int, edit rng: Rng) {
-  claim repeats(phrase, old phrase)
+  claim phrase.size == old phrase.size
+  claim every at in 0..phrase.size {
+    if (old phrase)[at] is not none { phrase[at] == (old phrase)[at] }
+  }
+
   claim if count >= 0 { note_count(phrase) == note_count(old phrase) + count }
 
   for _ in 0..count {
