@@ -43,6 +43,13 @@ test "harder strikes are louder and brighter" {
   expect loudness(hard) > 3.0 * loudness(soft) and brightness(hard) > brightness(soft)
 }
 
+test "a teaspoon rings brighter than a stick" {
+  with_stick = stick(each(71, 98) * percent, :rim)
+  with_spoon = Strike { ..with_stick, beater: :teaspoon }
+  expect brightness(left_ear(sound_of(with_spoon)))
+    > 1.2 * brightness(left_ear(sound_of(with_stick)))
+}
+
 test "a strike is heard on its own side" {
   on_left = sound_of(stick(50 * percent, pan: strike.pan_of(:left)))
   on_right = sound_of(stick(50 * percent, pan: strike.pan_of(:right)))

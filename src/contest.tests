@@ -121,6 +121,15 @@ test "in an ordinary contest, no blow is just a token" (stubbornness: Stubbornne
   expect smallest_dent(compose(132.0, 75, stubbornness, seed)) >= percent / 100
 }
 
+// The claims would allow a dent of a trillionth. A slow roll has thousands of blows to share.
+test "in the tightest contests, no blow is just a token" {
+  (tempo, least) = each((1.0, percent / 250), (60.0, percent / 100), (105.0, percent / 100))
+  stubbornness = each(0, 5, 10)
+  for extra in 0..50 {
+    expect smallest_dent(contest_of(tempo, extra, stubbornness, 1)) >= least
+  }
+}
+
 test "a stubborn doughnut's defender never runs out of room to dent" {
   expect smallest_dent(compose(132.0, 75, 10, 429_496_729_600_000_090)) >= percent / 100
   expect smallest_dent(compose(132.0, 1200, 10, 1)) >= percent / 100

@@ -11,6 +11,13 @@ test shortest_seconds {
   1.0   => 1505
 }
 
+// `compose` claims to refuse only what's shorter than this, so that claim can't check it.
+test "the shortest length is the first with room for 25 beats and 5 seconds" (tempo: Tempo) {
+  needed = max(25.0 * 60.0 / tempo + 5.0, 20.0)
+  rounding = 1e-9
+  expect -rounding < F64(shortest_seconds(tempo)) - needed < 1.0 + rounding
+}
+
 test "a length with no room for the contest is refused" {
   expect plan(60.0, 29, needs) fails TooShort { shortest: 30 }
   expect plan(60.0, 30, needs) succeeds

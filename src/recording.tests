@@ -37,6 +37,13 @@ test "every strike is in order, and inside the file" (tempo: form.Tempo, extra_s
   expect frames[0] >= fade_frames and frames[frames.size - 1] < duel.frame_count - fade_frames
 }
 
+test "the teaspoon's lap fills the time after the drumming" (tempo: form.Tempo, extra_seconds: u8) {
+  duel = contest.compose(tempo, form.shortest_seconds(tempo) + extra_seconds, 5, 1)
+  taps = strikes_of(duel).filter(tap => tap.beater is :teaspoon)
+  expect 0 < taps[0].frame - duel.lap_start < 44_100 / 2
+  expect taps.last()?.frame == duel.frame_count - 44_100
+}
+
 fn expect_the_plain_mix(strikes: [Strike], frame_count: FrameCount) {
   var levels = List<F64>()
   for at, frame in plain.mix(strikes, frame_count) {
