@@ -11,7 +11,17 @@
 - When can the hole's note "be heard" in a strike? Here it's judged in the nearer ear, over the
   strike's first tenth of a second. The note has to be at least a tenth as loud as the rest of the
   sound, and for some 40 ms one of its harmonics has to be louder than all else at that pitch. The
-  instant of impact may cover it.
+  instant of impact may cover it. To carry through that too, it would have to be about as loud as
+  the thuds.
+- Must a phrase be louder to top the last? Here more notes will do, so the answer to a slammed motif
+  can be some 2 dB quieter. And that motif copies only some of the notes before it. Phrases that
+  never fell back would run out of room.
+- Does "small steps" also limit how fast they come? Here it only limits each blow. In the shortest
+  contests one phrase goes about half of the way, in as little as two seconds. A limit on that would
+  mean refusing more lengths.
+- Should the roll and the lap last a fixed time? Here the roll is counted in beats, so it can take
+  0.4 seconds at a tempo of 1000, and 6 minutes at 1. The lap gets what's left after the last whole
+  beat, which at a tempo of 1 can be a minute.
 
 ## Rules that must always hold
 1. The mug always wins.
@@ -35,7 +45,9 @@
   A shorter one is refused.
 - The stubbornness changes the dents, and not the rhythms.
 - When time is short the phrases get busier, and the right drummer's blows dent less.
-- The teaspoon keeps its own time, whatever the tempo. It goes once around the rim, from the left,
-  and ends with three taps in the middle.
+- The teaspoon taps at its own pace, whatever the tempo, and has 4.5 seconds and up to a beat more.
+  It goes once around the rim, from the left, and ends with three taps in the middle.
 - Every file peaks 1 dB under full scale.
 - The commentary goes to standard error.
+- A run that's interrupted leaves the old file as it was, and a hidden unfinished one beside it,
+  which the next run to that name removes.

@@ -49,6 +49,7 @@ The contest:
   is only tested.
 - It starts as a doughnut and ends more than 70% mug, by less when the doughnut is more stubborn.
 - Every blow dents it in its drummer's direction, by at most 1%, and nothing else changes the shape.
+  That a dent is more than a token is only tested.
 - The roll is all the right drummer's. It starts above 70%, and ends exactly halfway back to the
   start. The left drummer slams the last blow.
 - Embellishing a phrase keeps all its notes, softens only its slams, to accents, and adds more.
@@ -65,8 +66,8 @@ The synthesizer:
 - Each of those strikes is passed to both the body and the hole, once, in order and on its own
   sample. That they then make a sound is only tested.
 - A strike sets every resonance to the pitch and ring time that `tone` gives for its exact shape,
-  and nothing changes them until the next strike. How loud each one is, and that `tone` itself moves
-  smoothly, are only tested.
+  and nothing changes them until the next strike. That it then rings at that pitch for that long,
+  how loud it is, and that `tone` itself moves smoothly, are only tested.
 - The hole's oscillator goes round once in 450 samples, from the first to the last, whatever is
   played. That its note comes through in the mix is only tested.
 - The sizes in the WAV header are right for the number of samples that it's given. That the file
@@ -89,12 +90,16 @@ measure the sound, and no person has listened.
   the hole's note in its own ear. In two, every sample of the file matches a plain mix of all the
   strikes (src/plain.tests), which uses the real body, room and hole.
 - **The hole's note is heard.** In five whole contests, at tempos from 40 to 1000, and in the start
-  of four that once drowned it, it stands out in every strike, as NOTES.md defines that.
-  The margin is thinnest, about half a decibel, in the doughy start of a contest at a tempo near 870.
+  of seven fast ones, it stands out in every strike, as NOTES.md defines that. It also does, with
+  3 dB to spare, in generated runs of slams. The thinnest margin that a search of contests found is
+  about 6 dB, at a tempo near 600 while the thing is a fifth mug.
+- **Stubbornness fights back.** In generated contests and the tightest ones, each step of it makes
+  the right drummer's phrases win back more ground.
 - **The settings are heard.** The pitch of the last clink gives the right mug for each stubbornness,
   and eight seeds give eight files.
 - **The rest:** the drummers alternate on the beat, each in their own ear and each topping the phrase
-  before; thuds turn to clinks; the hole keeps its pitch; and the file has the right length.
+  before; thuds turn to clinks; the hole keeps its pitch; no length with room for a contest is
+  refused; and the file has the right length.
 
 test/listen.py measures files from the built program. slow/longest.sh writes the longest contest,
 which takes up to about five minutes, and 180 MB.

@@ -28,8 +28,7 @@ const last_slam_beats = 1
 const min_beats =
   min_turns * Stage.all.sum(stage => stage.beats_per_turn) + min_roll_beats + last_slam_beats
 
-// A rally is a run of turns that build on one motif. This is odd, so that the drummers take turns
-// at starting one.
+// A rally is a run of turns that build on one motif.
 const longest_rally = 7
 
 // The roll fills every slot, so at a slow tempo the slots get finer, to keep it furious.
