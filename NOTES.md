@@ -1,29 +1,11 @@
 # Notes
 
 ## Open questions about the spec
-- When is it a mug? The spec says that the mug always wins, but not what winning is. Here a shape
-  runs from 0% (all doughnut) to 100% (all mug), and the mug has won if the drumming ends above 70%.
-  The line is well past the middle so that even the narrowest win rings like china.
-- Is a teaspoon's tap a blow? Here it isn't. It's a strike, so it carries the hole's note, but the
-  contest is over and it dents nothing.
-- What if the length is too short for small steps? Here the steps win, and a length under 20 seconds
-  is refused.
-- When can the hole's note "be heard" in a strike? Here it's judged in the nearer ear, over the
-  strike's first tenth of a second. The note has to be at least a tenth as loud as the rest of the
-  sound, and for some 40 ms one of its harmonics has to be louder than all else at that pitch. The
-  instant of impact may cover it. To carry through that too, it would have to be about as loud as
-  the thuds.
-- Must a phrase be louder to top the last? Here more notes will do, so the answer to a slammed motif
-  can be some 2 dB quieter. And that motif copies only some of the notes before it. Phrases that
-  never fell back would run out of room.
-- Does "small steps" also limit how fast they come? Here it only limits each blow. In the shortest
-  contests one phrase goes about half of the way, in as little as two seconds. A limit on that would
-  mean refusing more lengths.
-- Should the roll and the lap last a fixed time? Here the roll is counted in beats, so it can take
-  0.4 seconds at a tempo of 1000, and 6 minutes at 1. The lap gets what's left after the last whole
-  beat, which at a tempo of 1 can be a minute.
+None.
 
 ## Rules that must always hold
+These hold with any rhythm, and with none.
+
 1. The mug always wins.
 2. The tone changes only through blows. Every blow dents the thing, the left drummer's toward a mug
    and the right drummer's toward a doughnut, and never by more than a hundredth of the whole way.
@@ -33,21 +15,62 @@
 5. A furious roll pounds the china halfway back, and a teaspoon's lap comes last.
 6. The file is a WAV of the contest that I asked for, of exactly that length, and it never clips.
 7. A more stubborn doughnut wins back more ground outside the roll, and loses more narrowly.
+8. If I give a rhythm, it's in every traded phrase.
+9. The score lists exactly the blows that I hear, and asking for it never changes the sound.
+10. Without a rhythm, the sound and the commentary are byte for byte as they were before `--rhythm`.
 
 ## Other rules
+
+### What the spec's words mean
+The owner has settled these.
+
+- A shape runs from 0% (all doughnut) to 100% (all mug), and the mug has won if the drumming ends
+  above 70%.
+- A teaspoon's tap is a strike, so it carries the hole's note. It isn't a blow, and dents nothing.
+- Small steps come before the length, so a length under 20 seconds is refused.
+- Whether the hole's note "can be heard" in a strike is judged in the nearer ear, over the strike's
+  first tenth of a second. The note has to be at least a tenth as loud as the rest of the sound, and
+  for some 40 ms one of its harmonics has to be louder than all else at that pitch. The instant of
+  impact may cover it.
+- A phrase needn't be louder to top the last. More notes will do, so the answer to a slammed motif
+  can be quieter. And that motif copies only some of the notes before it.
+- "Small steps" limits each blow, and not how fast they come. In the shortest contests one phrase
+  goes about half of the way, in two seconds or less.
+- The roll and the lap last no fixed time. The roll is counted in beats, so it can take 0.4 seconds
+  at a tempo of 1000, and 6 minutes at 1. The lap gets what's left after the last whole beat.
+
+### The contest
 - A phrase tops the last by playing all of it with more notes, or by picking out some of its notes
   and slamming them harder than any were played. The second way starts a new motif, at least every
-  seventh turn, and the answer to it eases the slams to accents.
+  seventh turn. Without a rhythm, the answer to it eases the slams to accents.
 - Phrases last four beats before the roll, and two after it. The left drummer plays the first and
   the last, and adds a closing slam.
 - There's one roll, however long the contest. It lasts 6 to 9 beats.
-- A contest needs room for 25 beats, besides half a second of hum and 4.5 seconds for the teaspoon.
-  A shorter one is refused.
+- A contest needs room for 25 beats, or 37 with a rhythm, besides half a second of hum and 4.5
+  seconds for the teaspoon. A shorter one is refused.
 - The stubbornness changes the dents, and not the rhythms.
 - When time is short the phrases get busier, and the right drummer's blows dent less.
 - The teaspoon taps at its own pace, whatever the tempo, and has 4.5 seconds and up to a beat more.
   It goes once around the rim, from the left, and ends with three taps in the middle.
+
+### With a rhythm
+- The first phrase is just the bar, as written, however short the contest.
+- Every phrase before the roll has all of its notes, on their steps and spots, and every phrase
+  after the roll has those of its first half.
+- Each new motif is just those notes, slammed, and the first phrase after the roll is one. No seven
+  turns go by without a bare phrase, even counting the roll and the closing slam, as the score does.
+- In the other traded phrases its notes have their written forces, and added notes are taps or
+  ghosts, which the seed chooses.
+- The answer to a bare phrase adds just two notes, or one after the roll, however short the time.
+- With 12 steps, every blow falls on a step, or on a half, a quarter (and so on) of one.
+- Each stubbornness reaches the same shapes as it does without a rhythm.
+
+### The files
 - Every file peaks 1 dB under full scale.
 - The commentary goes to standard error.
+- The score and the sound can't go to the same place, however it's spelled or linked to.
+- If the score's file can't be opened, or the sound can't be written, neither file is replaced. If
+  the score fails later, the new sound stays, whole.
+- With a score, a pipe that closes early counts as a failure to write, and the exit is 1.
 - A run that's interrupted leaves the old file as it was, and a hidden unfinished one beside it,
   which the next run to that name removes.
