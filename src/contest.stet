@@ -99,7 +99,7 @@ pub fn compose(tempo: Tempo, seconds: Seconds, stubbornness: Stubbornness, seed:
 }
 
 // The two players, who remember only the phrase that was played last.
-type Drummers { layout: Form, rng: Rng, last: Phrase = [], next_slot: Int = 0 }
+type Drummers { layout: Form, rng: Rng, last: Phrase = [], next_slot: Int = 0, turn: Int = 0 }
 
 fn Drummers.trade(edit self, stage: Stage, turns: [Turn]) -> List<Stroke> {
   var strokes = List<Stroke>()
@@ -141,12 +141,13 @@ fn Drummers.play(edit self, drummer: Drummer, take played: Phrase) -> List<Strok
   // Every note of the phrase is played as it's written, by the drummer whose turn it is.
   claim result.size == phrase.note_count(played)
   claim result.map(stroke => stroke.note) == played.filter_map(slot => slot)
-  claim every stroke in result { stroke.drummer == drummer }
+  claim every stroke in result { stroke.drummer == drummer and stroke.turn == old @turn + 1 }
 
+  @turn += 1
   var strokes = List<Stroke>()
   for at, slot in played {
     if slot is some(note) {
-      strokes.push(Stroke { frame: @layout.frame_of(@next_slot + at), drummer, note })
+      strokes.push(Stroke { frame: @layout.frame_of(@next_slot + at), turn: @turn, drummer, note })
     }
   }
 

@@ -16,8 +16,8 @@ pub const max_dent = percent
 // The left drummer wants a mug, and the right one a doughnut.
 pub type Drummer = left | right
 
-// A note that a drummer plays, and when.
-pub data Stroke { frame: Int, drummer: Drummer, note: Note }
+// A note that a drummer plays, and when. Turns are counted from 1, through the whole duel.
+pub data Stroke { frame: Int, turn: Int, drummer: Drummer, note: Note }
 
 // A stroke, with the shape that it meets and the shape that it leaves.
 pub type Blow { pub readonly stroke: Stroke, pub readonly before: Shape, pub readonly after: Shape }

@@ -1,7 +1,7 @@
 import ./phrase { Force }
 
 fn strokes(drummer: Drummer, force: Force, count: Int) -> List<Stroke> {
-  List.filled(count, Stroke { frame: 0, drummer, note: Note { spot: :side, force } })
+  List.filled(count, Stroke { frame: 0, turn: 1, drummer, note: Note { spot: :side, force } })
 }
 
 // In hundredths of a percent.
