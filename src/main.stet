@@ -1,9 +1,11 @@
 import cli
 import io
 import ./commentary
-import ./contest { Stubbornness }
+import ./contest { Contest, Stubbornness }
 import ./form { Seconds, Tempo }
+import ./output
 import ./recording
+import ./score
 
 // Writes a drumming duel, Doughnut Versus Mug, as a WAV file.
 data Options {
@@ -12,13 +14,15 @@ data Options {
   stubbornness: Stubbornness = 5,  // how hard the doughnut resists
   seed: Int = 1,                   // another number gives other rhythms
   out: cli.FileOrDash?,            // where to write it, if not duel.wav
+  score: cli.FileOrDash?,          // also list the blows there, as CSV
 }
 
 Options is cli.Cli {
   tempo as "-t --tempo BPM",
   length as "-l --length SECONDS",
   stubbornness as "-s --stubbornness",
-  out as "-o --out FILE"
+  out as "-o --out FILE",
+  score as "--score FILE"
 }
 
 // The contest is composed from just the settings that were given.
@@ -50,13 +54,29 @@ fn main() -> u8 {
   }
 
   destination: Path? = if options.out is some(out) { out.path() } else { "duel.wav" }
-  io.save_or_print(destination, add => {
-    recording.write(recording.strikes_of(duel), duel.frame_count, add)
-  }) catch e {
+  {
+    if options.score is some(score_file) {
+      if output.is_same_place(score_file.path(), destination) {
+        return io.report(2, "duel: --score can't go to the same place as the sound")
+      }
+
+      // With one save inside the other, a bad name for either leaves both files as they were.
+      output.save(score_file.path(), add_lines => {
+        output.save(destination, add => record(duel, add))
+        score.write(duel, add_lines)
+      })
+    } else {
+      io.save_or_print(destination, add => record(duel, add))
+    }
+  } catch e {
     return io.report(1, "duel: {e}")
   }
 
-  // Standard output may be carrying the sound.
+  // Standard output may be carrying the sound or the score.
   io.print_error(commentary.describe(duel))
   0
+}
+
+fn record(duel: Contest, add: fn([u8]) fails io.Error) {
+  recording.write(recording.strikes_of(duel), duel.frame_count, add)
 }

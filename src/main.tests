@@ -1,5 +1,5 @@
 // These tests run the real main on a simulated machine.
-import server/scenarios { CommandResult, read_file_bytes, run_command }
+import server/scenarios { CommandResult, read_file, read_file_bytes, run_command, write_file }
 
 fn with_tool(scene: fn()) { scenarios.run(main, autostart: false, scene) }
 
@@ -54,5 +54,51 @@ test "the file and the commentary are those of the contest that was asked for" w
     outcome = run_command("-t {tempo} -l {seconds} -s {stubbornness} --seed {seed} -o asked.wav")
     expect outcome == CommandResult { exit_code: 0, stderr: "{described}\n" }
     expect read_file_bytes("asked.wav") == expected
+  })
+}
+
+fn score_of(duel: Contest) -> Text {
+  var bytes = List<u8>()
+  score.write(duel, piece => bytes.extend(piece))
+  bytes.into_text() else panic("a score is text")
+}
+
+test "a score is saved or printed, and the sound and the commentary stay the same" with scenarios {
+  duel = contest.compose(132.0, 20, 5, 3)
+  expected = file_of(132.0, 20, 5, 3)
+  stderr = "{commentary.describe(duel)}\n"
+  with_tool(() => {
+    expect run_command("-l 20 --seed 3 --score score.csv") == CommandResult { stderr }
+    expect read_file("score.csv") == score_of(duel)
+    expect read_file_bytes("duel.wav") == expected
+
+    expect run_command("-l 20 --seed 3 --score - -o other.wav")
+      == CommandResult { stdout: score_of(duel), stderr }
+    expect read_file_bytes("other.wav") == expected
+  })
+}
+
+test "the score can't go to the same place as the sound" with scenarios {
+  arguments = each("--score - --out -", "--score duel.wav", "--score ./duel.wav -o duel.wav")
+  is_there = each(false, true)
+  with_tool(() => {
+    if is_there { write_file("duel.wav", "old") }
+    expect run_command(arguments) == CommandResult {
+      exit_code: 2,
+      stderr: "duel: --score can't go to the same place as the sound\n",
+    }
+
+    expect read_file("duel.wav") == if is_there { some("old") } else { none }
+  })
+}
+
+test "a bad name for the score or the sound leaves both files as they were" with scenarios {
+  arguments = each("--score missing/it", "--score score.csv --out missing/it")
+  with_tool(() => {
+    write_file("duel.wav", "old sound")
+    write_file("score.csv", "old score")
+    expect run_command("-l 20 {arguments}")
+      == CommandResult { exit_code: 1, stderr: "duel: \"missing/it\": no such file or folder\n" }
+    expect read_file("duel.wav") == "old sound" and read_file("score.csv") == "old score"
   })
 }

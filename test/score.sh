@@ -1,0 +1,43 @@
+#!/bin/sh
+# Sends the score and the sound to real links, pipes and devices.
+set -e
+
+exits_with() {
+  expected=$1
+  shift
+  status=0
+  "$PROGRAM" --length 20 "$@" || status=$?
+  test "$status" -eq "$expected"
+}
+
+# One place, by two names.
+ln -s duel.wav link.csv
+ln -s . here
+exits_with 2 --score link.csv
+exits_with 2 --score here/duel.wav
+exits_with 2 --score "$PWD/duel.wav"
+exits_with 2 --score - --out /dev/stdout
+exits_with 2 --score - --out both > both
+test ! -e duel.wav
+test ! -s both
+
+# Either can go down a pipe.
+exits_with 0 --score score.csv
+exits_with 2 --score link.csv
+"$PROGRAM" --length 20 --score - --out other.wav | cmp - score.csv
+"$PROGRAM" --length 20 --score other.csv --out - | cmp - duel.wav
+cmp other.wav duel.wav
+cmp other.csv score.csv
+
+# If the sound is lost there's no score, and if the score is lost the sound is whole.
+exits_with 1 --score lost.csv --out - > /dev/full
+{ exits_with 1 --score lost.csv --out - && touch failed; } | head -c 1 > /dev/null
+rm failed
+test -z "$(ls -A | grep lost)"
+exits_with 1 --score - --out kept.wav > /dev/full
+cmp kept.wav duel.wav
+
+# This score is longer than a pipe holds.
+{ "$PROGRAM" -t 1000 -l 60 --score - --out long.wav || echo $? > status; } | head -c 1 > /dev/null
+test "$(cat status)" -eq 1
+test "$(wc -c < long.wav)" -eq $((44 + 60 * 44100 * 4))
