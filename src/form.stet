@@ -3,6 +3,8 @@
 // After a moment of hum, the drummers trade bars in the climb, the right drummer rolls, and they
 // trade half bars in the comeback. The left drummer opens and closes both the climb and the
 // comeback, and ends with one more slam. The rest of the time is the teaspoon's.
+import ./phrase
+import ./rhythm { Rhythm }
 import ./wav
 
 // In beats per minute. Long before the fastest, strokes run together into a buzz.
@@ -21,12 +23,19 @@ pub table Stage | beats_per_turn: Int | fewest_notes: Int | notes_added: Int {
   comeback      | 2                   | 6                 | 1
 }
 
-const min_turns = 3
 const min_roll_beats = 6
 const last_slam_beats = 1
 
-const min_beats =
-  min_turns * Stage.all.sum(stage => stage.beats_per_turn) + min_roll_beats + last_slam_beats
+// In each stage. A bare phrase has few blows, so with a rhythm the left drummer needs another turn.
+fn min_turns(rhythm: Rhythm?) -> Int {
+  if rhythm is none { 3 } else { 5 }
+}
+
+fn min_beats(rhythm: Rhythm?) -> Int {
+  min_turns(rhythm) * Stage.all.sum(stage => stage.beats_per_turn)
+    + min_roll_beats
+    + last_slam_beats
+}
 
 // A rally is a run of turns that build on one motif.
 const longest_rally = 7
@@ -52,9 +61,9 @@ pub data Form {
 
 pub data TooShort { shortest: Int }
 
-pub fn shortest_seconds(tempo: Tempo) -> Int {
+pub fn shortest_seconds(tempo: Tempo, rhythm: Rhythm? = none) -> Int {
   var seconds = min_seconds
-  while beats_in(seconds, tempo) < min_beats { seconds += 1 }
+  while beats_in(seconds, tempo) < min_beats(rhythm) { seconds += 1 }
   seconds
 }
 
@@ -63,17 +72,18 @@ fn beats_in(seconds: Int, tempo: Tempo) -> Int {
   beats.floor().to_int() else panic("the tempo and the length are in range")
 }
 
-pub fn plan(tempo: Tempo, seconds: Seconds, needs: Needs) -> Form {
-  shortest = shortest_seconds(tempo)
+pub fn plan(tempo: Tempo, seconds: Seconds, needs: Needs, rhythm: Rhythm? = none) -> Form {
+  shortest = shortest_seconds(tempo, rhythm)
   if seconds < shortest { fail TooShort { shortest } }
 
   traded = beats_in(seconds, tempo) - min_roll_beats - last_slam_beats
-  split = best_split(traded, needs)
+  split = best_split(traded, needs, min_turns(rhythm))
 
-  var slots_per_beat = 8
+  // With six slots to a beat of triplets, the shortest roll would have too few blows.
+  var slots_per_beat = if rhythm?.steps_per_beat() == 3 { 12 } else { 8 }
   while F64(slots_per_beat) * tempo / 60.0 < min_slots_per_second { slots_per_beat *= 2 }
-  climb = turns_for(:climb, split.climb_turns, needs.climb, slots_per_beat)
-  comeback = turns_for(:comeback, split.comeback_turns, needs.comeback, slots_per_beat)
+  climb = turns_for(:climb, split.climb_turns, needs.climb, slots_per_beat, rhythm)
+  comeback = turns_for(:comeback, split.comeback_turns, needs.comeback, slots_per_beat, rhythm)
 
   // Only the roll may be without a rest.
   while fullness(:climb, climb, slots_per_beat) >= 1.0
@@ -87,9 +97,9 @@ pub fn plan(tempo: Tempo, seconds: Seconds, needs: Needs) -> Form {
 data Split { climb_turns: Int, comeback_turns: Int, spare_beats: Int }
 
 // Shares the beats between the stages, so that the more hurried one is as little hurried as can be.
-fn best_split(beats: Int, needs: Needs) -> Split {
+fn best_split(beats: Int, needs: Needs, fewest_turns: Int) -> Split {
   climb_counts = List.filled_by(beats / Stage.climb.beats_per_turn, turns => turns + 1)
-  splits = climb_counts.filter_map(turns => split_with(beats, turns))
+  splits = climb_counts.filter_map(turns => split_with(beats, turns, fewest_turns))
   best = splits.min_by(
     split => max(
       hurry(:climb, split.climb_turns, needs.climb),
@@ -100,10 +110,10 @@ fn best_split(beats: Int, needs: Needs) -> Split {
   best else panic("the shortest length has room for both stages")
 }
 
-fn split_with(beats: Int, climb_turns: Int) -> Split? {
+fn split_with(beats: Int, climb_turns: Int, fewest_turns: Int) -> Split? {
   after_climb = beats - climb_turns * Stage.climb.beats_per_turn
   comeback_turns = odd_at_most(after_climb / Stage.comeback.beats_per_turn)
-  if climb_turns % 2 == 0 or min(climb_turns, comeback_turns) < min_turns { return none }
+  if climb_turns % 2 == 0 or min(climb_turns, comeback_turns) < fewest_turns { return none }
 
   spare_beats = after_climb - comeback_turns * Stage.comeback.beats_per_turn
   Split { climb_turns, comeback_turns, spare_beats }
@@ -125,20 +135,32 @@ fn fullness(stage: Stage, turns: [Turn], slots_per_beat: Int) -> F64 {
 }
 
 // A better fight isn't worth phrases so full that they lose their rhythm.
-fn turns_for(stage: Stage, turn_count: Int, blows: Blows, slots_per_beat: Int) -> List<Turn> {
-  turns = busy_enough(stage, turn_count, blows.wanted)
+fn turns_for(
+  stage: Stage,
+  turn_count: Int,
+  blows: Blows,
+  slots_per_beat: Int,
+  rhythm: Rhythm? = none,
+) -> List<Turn> {
+  bare_notes = rhythm.map(bar => phrase.note_count(bar.first_beats(stage.beats_per_turn)))
+  turns = busy_enough(stage, turn_count, blows.wanted, bare_notes)
   if fullness(stage, turns, slots_per_beat) <= 7.0 / 8.0 {
     turns
   } else {
-    busy_enough(stage, turn_count, blows.least)
+    busy_enough(stage, turn_count, blows.least, bare_notes)
   }
 }
 
 // With few turns to strike the blows in, each rally has to start out busier.
-fn busy_enough(stage: Stage, turn_count: Int, left_blows: Int) -> List<Turn> {
+fn busy_enough(
+  stage: Stage,
+  turn_count: Int,
+  left_blows: Int,
+  bare_notes: Int? = none,
+) -> List<Turn> {
   var floor = 0
   loop {
-    turns = rallies(stage, turn_count, floor)
+    turns = rallies(stage, turn_count, floor, bare_notes)
     if left_notes(turns) >= left_blows { return turns }
     floor += 1
   }
@@ -146,18 +168,28 @@ fn busy_enough(stage: Stage, turn_count: Int, left_blows: Int) -> List<Turn> {
 
 fn left_notes(turns: [Turn]) -> Int { turns.chunks(2).map(pair => pair[0].notes).sum() }
 
-// Each turn in a rally has more notes than the last, and later rallies start a little busier.
-fn rallies(stage: Stage, turn_count: Int, floor: Int) -> List<Turn> {
-  rally_count = turn_count.ceil_div(longest_rally)
+// Each turn in a rally has more notes than the last. With a rhythm, every rally starts from its
+// `bare_notes`. Without one, later rallies start a little busier.
+fn rallies(stage: Stage, turn_count: Int, floor: Int, bare_notes: Int? = none) -> List<Turn> {
+  // The roll or the closing slam comes next, and it too keeps a rhythm from coming back bare.
+  counted = if bare_notes is none { turn_count } else { turn_count + 1 }
+
+  // A bare phrase can't be hurried, and its answer isn't. The first one leaves next to no dent, so
+  // a busy answer would have no ground to win back.
+  first_hurried = if bare_notes is none { 0 } else { 2 }
+
+  rally_count = counted.ceil_div(longest_rally)
   var turns = List<Turn>()
   for rally in 0..rally_count {
-    first_notes = stage.fewest_notes + 3 * rally / rally_count * stage.notes_added
-    for place in 0..turn_count * (rally + 1) / rally_count - turns.size {
-      notes = max(first_notes + place * stage.notes_added, floor + place)
+    first_notes = bare_notes else (stage.fewest_notes + 3 * rally / rally_count * stage.notes_added)
+    for place in 0..counted * (rally + 1) / rally_count - turns.size {
+      unhurried = first_notes + place * stage.notes_added
+      notes = if place < first_hurried { unhurried } else { max(unhurried, floor + place) }
       turns.push(Turn { starts_rally: place == 0, notes })
     }
   }
 
+  turns.truncate(turn_count)
   turns
 }
 

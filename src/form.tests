@@ -37,7 +37,7 @@ test "the left drummer gets the wanted blows only if they fit the slots" {
 }
 
 test "a short contest gives the climb its share of the beats" {
-  expect best_split(30, needs) == Split { climb_turns: 5, comeback_turns: 5, spare_beats: 0 }
+  expect best_split(30, needs, 3) == Split { climb_turns: 5, comeback_turns: 5, spare_beats: 0 }
 }
 
 test "slots are thirty-second notes, unless the tempo is slow" {
@@ -51,6 +51,48 @@ test "every form fills its time, and gives the left drummer the first and last t
     for seconds in shortest..shortest + 150 {
       form = plan(tempo, seconds, needs)
       for turns in [form.climb, form.comeback] { expect turns.size >= 3 and turns.size % 2 == 1 }
+
+      expect left_notes(form.climb) >= 120 and left_notes(form.comeback) >= 60
+      expect 6 <= form.roll_beats <= 9
+
+      beats = 4 * form.climb.size + form.roll_beats + 2 * form.comeback.size + 1
+      lap_frames = seconds * 44_100 - form.frame_of(beats * form.slots_per_beat)
+      expect wav.frames_in(4.5) <= lap_frames <= wav.frames_in(4.5 + 60.0 / tempo)
+    }
+  }
+}
+
+test "with a rhythm, the shortest length is the first with room for 37 beats" (tempo: Tempo) {
+  needed = max(37.0 * 60.0 / tempo + 5.0, 20.0)
+  rounding = 1e-9
+  shortest = shortest_seconds(tempo, rhythm.parse("B.s|.sr|.s.|s.r"))
+  expect -rounding < F64(shortest) - needed < 1.0 + rounding
+}
+
+test "with a rhythm, every rally starts bare, and the last leaves a turn for what follows" {
+  expect notes_of(rallies(:climb, 13, 0, 5)) == [5, 7, 9, 11, 13, 15, 17, 5, 7, 9, 11, 13, 15]
+  expect notes_of(rallies(:comeback, 7, 0, 3)) == [3, 4, 5, 6, 3, 4, 5]
+}
+
+test "with few turns, a bare phrase and its answer get no busier" {
+  expect notes_of(busy_enough(:climb, 5, 100, 1)) == [1, 3, 49, 50, 51]
+}
+
+test "triplets have three slots to a beat, doubled until the roll has enough" {
+  triplets = rhythm.parse("B.s|.sr|.s.|s.r")
+  expect plan(1000.0, 75, needs, triplets).slots_per_beat == 12
+  expect plan(60.0, 180, needs, triplets).slots_per_beat == 24
+}
+
+test "with a rhythm, every form fills its time and gives the left drummer enough blows" {
+  bar = rhythm.parse(
+    each(".......r........", "BBBB BBBB BBBB BBBB", "b.. ... ... ...", "RRRRRRRRRRRR")
+  )
+  for tempo in [1.0, 33.3, 100.0, 148.0, 1000.0] {
+    shortest = shortest_seconds(tempo, bar)
+    for seconds in shortest..shortest + 60 {
+      form = plan(tempo, seconds, needs, bar)
+      for turns in [form.climb, form.comeback] { expect turns.size >= 5 and turns.size % 2 == 1 }
 
       expect left_notes(form.climb) >= 120 and left_notes(form.comeback) >= 60
       expect 6 <= form.roll_beats <= 9

@@ -1,6 +1,8 @@
 // A bar that the listener hands the drummers.
 import ./phrase { Note }
 
+const beats_per_bar = 4
+
 pub type Rhythm { pub readonly steps: List<Note?> }
   // Each beat has four steps, or three for triplets.
   claim @steps.size == 16 or @steps.size == 12
@@ -46,3 +48,8 @@ fn step_of(symbol: Char) -> Note? {
     else => fail BadPattern.character(symbol)
   }
 }
+
+pub fn Rhythm.steps_per_beat(self) -> Int { @steps.size / beats_per_bar }
+
+// The steps that a phrase of this many beats has room for.
+pub fn Rhythm.first_beats(self, beats: Int) -> [Note?] { @steps[..beats * @steps_per_beat()] }
