@@ -84,6 +84,27 @@ pub fn hammer(call: [Note?], slots_per_beat: Int, notes: Int, edit rng: Rng) -> 
   answer
 }
 
+// Tops a phrase that has a given rhythm in it, by playing all of it with more notes in its gaps, to
+// make `notes` in all. The rhythm is as it's `written`, and the new notes stay in the background.
+pub fn decorate(
+  written: [Note?],
+  call: [Note?],
+  slots_per_beat: Int,
+  notes: Int,
+  edit rng: Rng,
+) -> Phrase {
+  require written.size == call.size, note_count(call) < notes <= call.size
+
+  var answer: Phrase = List.filled_by(call.size, at => written[at] else call[at])
+  add_notes(edit answer, slots_per_beat, notes - note_count(call), edit rng, may_accent: false)
+  answer
+}
+
+// Tops a phrase that has a given rhythm in it, by slamming that rhythm and nothing else.
+pub fn slam(written: [Note?]) -> Phrase {
+  written.map(slot => slot.map(note => Note { ..note, force: :slam }))
+}
+
 // Tops a phrase by leaving no gaps at all. The call goes round and round in the roll's accents.
 pub fn roll(call: [Note?], slot_count: Int) -> Phrase {
   require 1 <= call.size <= slot_count
@@ -97,7 +118,13 @@ pub fn roll(call: [Note?], slot_count: Int) -> Phrase {
   })
 }
 
-fn add_notes(edit phrase: Phrase, slots_per_beat: Int, count: Int, edit rng: Rng) {
+fn add_notes(
+  edit phrase: Phrase,
+  slots_per_beat: Int,
+  count: Int,
+  edit rng: Rng,
+  may_accent: Bool = true,
+) {
   claim phrase.size == old phrase.size
   claim every at in 0..phrase.size {
     if (old phrase)[at] is not none { phrase[at] == (old phrase)[at] }
@@ -111,7 +138,12 @@ fn add_notes(edit phrase: Phrase, slots_per_beat: Int, count: Int, edit rng: Rng
     })
 
     if phrase[at] is not none { panic("only an empty slot has any appeal") }
-    phrase[at] = new_note(note_value(at, slots_per_beat), edit rng)
+    note = new_note(note_value(at, slots_per_beat), edit rng)
+    phrase[at] = if note.force is :accent and not may_accent {
+      Note { ..note, force: :tap }
+    } else {
+      note
+    }
   }
 }
 
@@ -119,21 +151,36 @@ fn pick_slot(slot_count: Int, edit rng: Rng, weight: fn(Int) -> F64) -> Int {
   rng.weighted(List.filled_by(slot_count, weight)) else panic("a slot is left to pick")
 }
 
-// The longest kind of note that can start in a slot: 4 for a quarter note, 8 for an eighth, and so
+// A step is a sixteenth note, unless the beat's slots come in threes, which makes it a triplet.
+fn slots_per_step(slots_per_beat: Int) -> Int {
+  if slots_per_beat % 3 == 0 { slots_per_beat / 3 } else { slots_per_beat / 4 }
+}
+
+// The longest note that can start in a slot, in slots. Halfway through a beat of triplets, that's
+// half a step and not half a beat, which would go against them.
+fn note_length(at: Int, slots_per_beat: Int) -> Int {
+  step = slots_per_step(slots_per_beat)
+  at.gcd(if at % step == 0 { slots_per_beat } else { step })
+}
+
+// The kind of note that that is: 4 for a quarter note, 8 for an eighth, 12 for a triplet, and so
 // on.
-fn note_value(at: Int, slots_per_beat: Int) -> Int { 4 * slots_per_beat / at.gcd(slots_per_beat) }
+fn note_value(at: Int, slots_per_beat: Int) -> Int {
+  4 * slots_per_beat / note_length(at, slots_per_beat)
+}
 
 // How much a drummer wants to put a note in a slot. The downbeat and the pulse come first. Anything
-// quicker than a sixteenth is only wanted between two notes, where it makes a run and not a
+// quicker than a step is only wanted between two notes, where it makes a run and not a
 // stumble, and runs gather toward the end of the phrase.
 fn appeal(phrase: [Note?], at: Int, slots_per_beat: Int) -> F64 {
   if at == 0 { return 1e6 }
   value = note_value(at, slots_per_beat)
   if value <= 16 {
-    return F64(if value <= 8 { 12 } else { 7 }) * loneliness(phrase, at, slots_per_beat / 4)
+    return F64(if value <= 8 { 12 } else { 7 })
+      * loneliness(phrase, at, slots_per_step(slots_per_beat))
   }
 
-  reach = at.gcd(slots_per_beat)
+  reach = note_length(at, slots_per_beat)
   ends_phrase = at + reach >= phrase.size
   is_between_notes =
     phrase[at - reach] is not none and (ends_phrase or phrase[at + reach] is not none)
@@ -146,9 +193,9 @@ fn appeal(phrase: [Note?], at: Int, slots_per_beat: Int) -> F64 {
 }
 
 // Grows with the distance to the nearest note, so that a motif doesn't bunch up and leave a hole.
-fn loneliness(phrase: [Note?], at: Int, slots_per_sixteenth: Int) -> F64 {
+fn loneliness(phrase: [Note?], at: Int, step: Int) -> F64 {
   for distance in 1..4 {
-    reach = distance * slots_per_sixteenth
+    reach = distance * step
     if note_count(phrase[max(at - reach, 0)..min(at + reach + 1, phrase.size)]) > 0 {
       return F64(distance * distance)
     }
@@ -163,7 +210,7 @@ fn new_note(value: Int, edit rng: Rng) -> Note {
   spot = if rng.chance(0.5) { low } else { high }
   force: Force = match value {
     4 => :accent
-    8 | 16 => if rng.chance(0.3) { :accent } else { :tap }
+    8 | 12 | 16 => if rng.chance(0.3) { :accent } else { :tap }
     else => if rng.chance(0.5) { :tap } else { :ghost }
   }
 

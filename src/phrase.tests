@@ -60,3 +60,34 @@ test "few motifs leave a gap of more than a beat" {
 
   expect gappy.count(has_gap => has_gap) < 30
 }
+
+fn accent_and_tap(slot_count: Int) -> Phrase {
+  var written: Phrase = List.filled(slot_count, none)
+  written[4] = Note { spot: :rim, force: :accent }
+  written[8] = Note { spot: :belly, force: :tap }
+  written
+}
+
+test "a slammed rhythm can be decorated until it's full, and keeps its one accent" (seed: Int) {
+  slots_per_beat = each(8, 12)
+  written = accent_and_tap(2 * slots_per_beat)
+  var rng = random.new(seed), call = slam(written)
+  expect rhythm(call).starts_with("....X...X.") and note_count(call) == 2
+  for notes in 3..=written.size {
+    answer = decorate(written, call, slots_per_beat, notes, edit rng)
+    expect note_count(answer) == notes
+    expect answer[4] == written[4] and answer[8] == written[8]
+    expect rhythm(answer).count("o") == notes - 1
+    for at, slot in call {
+      if slot is not none and written[at] is none { expect answer[at] == slot }
+    }
+
+    call = answer
+  }
+}
+
+test "a beat of triplets is cut in three, and then in halves" {
+  expect List.filled_by(12, at => note_value(at, 12))
+    == [4, 48, 24, 48, 12, 48, 24, 48, 12, 48, 24, 48]
+  expect List.filled_by(8, at => note_value(at, 8)) == [4, 32, 16, 32, 8, 32, 16, 32]
+}

@@ -1,5 +1,5 @@
 // A bar that the listener hands the drummers.
-import ./phrase { Note }
+import ./phrase { Note, Phrase }
 
 const beats_per_bar = 4
 
@@ -53,3 +53,16 @@ pub fn Rhythm.steps_per_beat(self) -> Int { @steps.size / beats_per_bar }
 
 // The steps that a phrase of this many beats has room for.
 pub fn Rhythm.first_beats(self, beats: Int) -> [Note?] { @steps[..beats * @steps_per_beat()] }
+
+// Those steps as a phrase, with each note in the first slot of its step.
+pub fn Rhythm.written(self, beats: Int, slots_per_beat: Int) -> Phrase {
+  require slots_per_beat % @steps_per_beat() == 0
+
+  steps = @first_beats(beats)
+  slots_per_step = slots_per_beat / @steps_per_beat()
+  List.filled_by(beats * slots_per_beat, at => if at % slots_per_step == 0 {
+    steps[at / slots_per_step]
+  } else {
+    none
+  })
+}
