@@ -2,6 +2,7 @@
 import random { Rng }
 import ./form { Blows, Form, Needs, Seconds, Stage, Tempo, Turn }
 import ./phrase { Note, Phrase }
+import ./rhythm { Rhythm }
 import ./shape { Act, Blow, Drummer, Landmark, Stroke, percent }
 import ./wav { FrameCount }
 
@@ -70,9 +71,15 @@ fn blows_to_cover(distance: fn(Stubbornness) -> Int) -> Blows {
   Blows { least, wanted }
 }
 
-pub fn compose(tempo: Tempo, seconds: Seconds, stubbornness: Stubbornness, seed: Int) -> Contest {
+pub fn compose(
+  tempo: Tempo,
+  seconds: Seconds,
+  stubbornness: Stubbornness,
+  seed: Int,
+  rhythm: Rhythm? = none,
+) -> Contest {
   // Only a length that's too short for the tempo is refused.
-  claim fails == (seconds < form.shortest_seconds(tempo))
+  claim fails == (seconds < form.shortest_seconds(tempo, rhythm))
   claim if succeeds { random.new(seed) called }
   claim if succeeds { result.comeback.end == final_shape(stubbornness) }
   claim if succeeds { result.frame_count == seconds * 44_100 }
@@ -80,12 +87,13 @@ pub fn compose(tempo: Tempo, seconds: Seconds, stubbornness: Stubbornness, seed:
   high = peak(stubbornness)
   halfway = setback(stubbornness)
   finish = final_shape(stubbornness)
-  layout = form.plan(tempo, seconds, Needs {
+  needs = Needs {
     climb: blows_to_cover(level => peak(level) - fresh_doughnut),
     comeback: blows_to_cover(level => final_shape(level) - setback(level)),
-  })
+  }
 
-  var drummers = Drummers { layout, rng: random.new(seed) }
+  layout = form.plan(tempo, seconds, needs, rhythm)
+  var drummers = Drummers { layout, rhythm, rng: random.new(seed) }
   climb = drummers.trade(:climb, layout.climb)
   roll = drummers.roll()
   comeback = drummers.trade(:comeback, layout.comeback) + drummers.last_slam()
@@ -98,13 +106,25 @@ pub fn compose(tempo: Tempo, seconds: Seconds, stubbornness: Stubbornness, seed:
   }
 }
 
-// The two players, who remember only the phrase that was played last.
-type Drummers { layout: Form, rng: Rng, last: Phrase = [], next_slot: Int = 0, turn: Int = 0 }
+// The two players, who remember only the rhythm that they were given and the last phrase.
+type Drummers {
+  layout: Form,
+  rhythm: Rhythm?,
+  rng: Rng,
+  last: Phrase = [],
+  next_slot: Int = 0,
+  turn: Int = 0,
+}
 
 fn Drummers.trade(edit self, stage: Stage, turns: [Turn]) -> List<Stroke> {
   var strokes = List<Stroke>()
   for index, turn in turns {
-    answer = @answer(turn, @layout.slots_in(stage))
+    answer = if @rhythm is some(bar) {
+      @answer_with(bar.written(stage.beats_per_turn, @layout.slots_per_beat), turn)
+    } else {
+      @answer(turn, @layout.slots_in(stage))
+    }
+
     strokes.append(@play(if index % 2 == 0 { :left } else { :right }, answer))
   }
 
@@ -125,6 +145,12 @@ fn Drummers.answer(edit self, turn: Turn, slot_count: Int) -> Phrase {
     // allow(slow-guard): counting the notes of one phrase costs little.
     phrase.embellish(call, slots_per_beat, turn.notes, edit @rng)
   }
+}
+
+fn Drummers.answer_with(edit self, take written: Phrase, turn: Turn) -> Phrase {
+  if @last.is_empty() { return written }
+  if turn.starts_rally { return phrase.slam(written) }
+  phrase.decorate(written, @last, @layout.slots_per_beat, turn.notes, edit @rng)
 }
 
 fn Drummers.roll(edit self) -> List<Stroke> {
