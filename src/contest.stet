@@ -150,6 +150,8 @@ fn Drummers.answer(edit self, turn: Turn, slot_count: Int) -> Phrase {
 fn Drummers.answer_with(edit self, take written: Phrase, turn: Turn) -> Phrase {
   if @last.is_empty() { return written }
   if turn.starts_rally { return phrase.slam(written) }
+
+  // allow(slow-guard): counting the notes of one phrase costs little.
   phrase.decorate(written, @last, @layout.slots_per_beat, turn.notes, edit @rng)
 }
 

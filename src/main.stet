@@ -5,6 +5,7 @@ import ./contest { Contest, Stubbornness }
 import ./form { Seconds, Tempo }
 import ./output
 import ./recording
+import ./rhythm
 import ./score
 
 // Writes a drumming duel, Doughnut Versus Mug, as a WAV file.
@@ -13,39 +14,53 @@ data Options {
   length: Seconds = 75,            // how long the file lasts
   stubbornness: Stubbornness = 5,  // how hard the doughnut resists
   seed: Int = 1,                   // another number gives other rhythms
-  out: cli.FileOrDash?,            // where to write it, if not duel.wav
-  score: cli.FileOrDash?,          // also list the blows there, as CSV
+  // a bar to fight over, as in "B..s ..B. ..r. S...", of 16 steps, or 12 for
+  // triplets: . is a rest, b, s or r a tap on the belly, side or rim, and B, S
+  // or R an accent. Spaces and | are ignored, and the first half needs a note
+  rhythm: Text?,
+  out: cli.FileOrDash?,    // where to write it, if not duel.wav
+  score: cli.FileOrDash?,  // where to save the blows too, as CSV
 }
 
 Options is cli.Cli {
   tempo as "-t --tempo BPM",
   length as "-l --length SECONDS",
   stubbornness as "-s --stubbornness",
+  rhythm as "--rhythm PATTERN",
   out as "-o --out FILE",
   score as "--score FILE"
 }
 
 // The contest is composed from just the settings that were given.
-claim before contest.compose(tempo, seconds, stubbornness, seed) {
+claim before contest.compose(tempo, seconds, stubbornness, seed, bar) {
   any cli.read<Options>(_, _, _, _, _) returned options {
     identical(tempo, options.tempo)
       and seconds == options.length
       and stubbornness == options.stubbornness
       and seed == options.seed
+      and if options.rhythm is some(given) {
+        any rhythm.parse(pattern) returned parsed { pattern == given and bar == parsed }
+      } else {
+        bar is none
+      }
   }
 }
 
 // What's recorded is all of that contest.
 claim before recording.write(strikes, frame_count, _) {
-  any contest.compose(_, _, _, _) returned duel {
+  any contest.compose(_, _, _, _, _) returned duel {
     identical(strikes, recording.strikes_of(duel)) and frame_count == duel.frame_count
   }
 }
 
 fn main() -> u8 {
   options = cli.read<Options>("duel") catch e { return cli.report(e) }
+  bar = options.rhythm.map(pattern => rhythm.parse(pattern)) catch e {
+    return io.report(2, "duel: --rhythm {e}")
+  }
+
   duel = contest.compose(
-    options.tempo, options.length, options.stubbornness, options.seed,
+    options.tempo, options.length, options.stubbornness, options.seed, bar,
   ) catch e {
     return io.report(
       2,

@@ -102,3 +102,89 @@ test "a bad name for the score or the sound leaves both files as they were" with
     expect read_file("duel.wav") == "old sound" and read_file("score.csv") == "old score"
   })
 }
+
+// Runs the command, and returns the score's lines after the first, each without its last cell, and
+// the last line's mug.
+fn scored(arguments: Str, verdict: Str) -> (List<Text>, Text) {
+  outcome = run_command("{arguments} --score score.csv")
+  expect outcome.exit_code == 0 and outcome.stdout == "" and outcome.stderr.contains(verdict)
+  text = read_file("score.csv") else panic("there's no score")
+  lines = text.lines()[1..].map(line => "{line.cut_last(',').0}")
+  (lines, "{text.trim().cut_last(',').1 else ""}")
+}
+
+test "the left drummer opens with my bar, and the right one answers with it" with scenarios {
+  with_tool(() => {
+    (lines, mug) = scored("--rhythm 'B..s ..B. ..r. S...' -t 120 -l 30", "wins")
+    expect lines.filter(line => line.contains(",1,")) == [
+      "0.500,climb,1,left,belly,accent",
+      "0.875,climb,1,left,side,tap",
+      "1.250,climb,1,left,belly,accent",
+      "1.750,climb,1,left,rim,tap",
+      "2.000,climb,1,left,side,accent",
+    ]
+
+    for echo in [
+      "2.500,climb,2,right,belly,accent",
+      "2.875,climb,2,right,side,tap",
+      "3.250,climb,2,right,belly,accent",
+      "3.750,climb,2,right,rim,tap",
+      "4.000,climb,2,right,side,accent",
+    ] {
+      expect lines.has(echo)
+    }
+
+    expect lines[lines.size - 1].ends_with(",left,belly,slam") and mug == "84.500"
+  })
+}
+
+test "triplets fit the shortest contest, against the most stubborn doughnut" with scenarios {
+  with_tool(() => {
+    (lines, mug) = scored("--rhythm 'B.s|.sr|.s.|s.r' -t 100 -l 28 -s 10", "crumb")
+    expect lines.filter(line => line.contains(",1,")).map(line => "{line[..5]}")
+      == ["0.500", "0.900", "1.300", "1.500", "1.900", "2.300", "2.700"]
+    expect mug == "71.000"
+  })
+}
+
+test "one late note is enough of a rhythm" with scenarios {
+  with_tool(() => {
+    (lines, mug) = scored("--rhythm .......r........ -t 148 -l 20 -s 0", "easily")
+    expect lines.filter(line => line.contains(",1,")) == ["1.209,climb,1,left,rim,tap"]
+
+    after_roll = lines.filter(line => line.contains(",comeback,7,"))
+    expect lines.first_where(line => line.contains("comeback")) == after_roll[0]
+    expect after_roll.size == 1 and after_roll[0].ends_with(",rim,slam")
+    expect mug == "98.000"
+  })
+}
+
+test "sixteen accents can be played at the fastest tempo" with scenarios {
+  with_tool(() => {
+    outcome = run_command("--rhythm 'BBBB BBBB BBBB BBBB' -t 1000 -l 20")
+    expect outcome.exit_code == 0 and outcome.stdout == "" and outcome.stderr.contains("wins")
+    expect read_file_bytes("duel.wav")?.size == 44 + 20 * 44_100 * 4
+  })
+}
+
+test "a bad rhythm, or too little room for one, is refused with the reason" with scenarios {
+  (arguments, reason) = each(
+    (
+      "'B.s|.sr|.s.|s.r' -t 100 -l 27",
+      "at this tempo, --length must be at least 28 seconds, to fit the blows in",
+    ),
+    ("'B..s ..B. ..r. S..'", "--rhythm needs 16 steps, or 12 for triplets, but has 15"),
+    ("''", "--rhythm needs 16 steps, or 12 for triplets, but has 0"),
+    (
+      "'.... .... B.s. B.s.'",
+      "--rhythm has no note in its first half, which is what's played after the roll",
+    ),
+    ("'B..s ..x. ..r. S...'", "--rhythm has the character x, but a step is one of . b s r B S R"),
+  )
+
+  with_tool(() => {
+    expect run_command("--rhythm {arguments} --score score.csv")
+      == CommandResult { exit_code: 2, stderr: "duel: {reason}\n" }
+    expect read_file("duel.wav") is none and read_file("score.csv") is none
+  })
+}
