@@ -1,5 +1,6 @@
 // Listens to whole contests, strike by strike, in the ear that each strike is nearer to.
 import ./contest
+import ./grooves
 import ./instrument { Instrument }
 import ./listening { difference, left_ear, level_at, loudness, multiple_of, right_ear, tapered }
 import ./phrase { Spot }
@@ -69,8 +70,14 @@ test "thuds that leave no gap don't drown the hole's note" {
   expect drowning_strikes(strikes[..2000]) == []
 }
 
-// In frames, from the quickest strokes at the fastest tempo to those of the slowest roll.
-type Gap = Int where 330 <= it <= 3150
+test "the hole's note stands out over any rhythm, from one note to sixteen accents" {
+  set_time_limit(120s)
+  duel = grooves.contest_of(each(grooves.extremes), each(148.0, 1000.0), 0, 5, 1)
+  expect drowning_strikes(recording.strikes_of(duel)) == []
+}
+
+// In frames, from the quickest strokes, in triplets at the fastest tempo, to the slowest roll's.
+type Gap = Int where 220 <= it <= 3150
 type Motif = List<Spot> where 1 <= it.size <= 16
 
 // It lasts a third of a second, which is longer than a thud rings.
