@@ -81,6 +81,7 @@ pub fn compose(
   // Only a length that's too short for the tempo is refused.
   claim fails == (seconds < form.shortest_seconds(tempo, rhythm))
   claim if succeeds { random.new(seed) called }
+  claim before Drummers.trade(players, _, _) { players.rhythm == rhythm }
   claim if succeeds { result.comeback.end == final_shape(stubbornness) }
   claim if succeeds { result.frame_count == seconds * 44_100 }
 
@@ -117,6 +118,14 @@ type Drummers {
 }
 
 fn Drummers.trade(edit self, stage: Stage, turns: [Turn]) -> List<Stroke> {
+  // Every turn is played, and a given rhythm is in each of them, on its steps and spots.
+  claim Drummers.play.calls.size == turns.size
+  claim before Drummers.play(_, _, played) {
+    if old @rhythm is some(bar) {
+      phrase.repeats(played, bar.written(stage.beats_per_turn, old @layout.slots_per_beat))
+    }
+  }
+
   var strokes = List<Stroke>()
   for index, turn in turns {
     answer = if @rhythm is some(bar) {
@@ -148,6 +157,9 @@ fn Drummers.answer(edit self, turn: Turn, slot_count: Int) -> Phrase {
 }
 
 fn Drummers.answer_with(edit self, take written: Phrase, turn: Turn) -> Phrase {
+  claim phrase.repeats(result, old written)
+  claim if (old @last).is_empty() { result == old written }
+
   if @last.is_empty() { return written }
   if turn.starts_rally { return phrase.slam(written) }
 

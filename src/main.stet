@@ -53,7 +53,15 @@ claim before recording.write(strikes, frame_count, _) {
   }
 }
 
+// The score is of that contest too.
+claim before score.write(scored, _) {
+  any contest.compose(_, _, _, _, _) returned duel { identical(scored, duel) }
+}
+
 fn main() -> u8 {
+  // So the score and the sound are of the same one.
+  claim contest.compose.calls.size <= 1
+
   options = cli.read<Options>("duel") catch e { return cli.report(e) }
   bar = options.rhythm.map(pattern => rhythm.parse(pattern)) catch e {
     return io.report(2, "duel: --rhythm {e}")

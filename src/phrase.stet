@@ -20,10 +20,14 @@ pub type Phrase = List<Note?>
 pub fn note_count(phrase: [Note?]) -> Int { phrase.count(slot => slot is not none) }
 
 // Wherever `call` has a note, `answer` has one on the same spot.
-spec fn repeats(answer: [Note?], call: [Note?]) -> Bool {
+pub spec fn repeats(answer: [Note?], call: [Note?]) -> Bool {
   answer.size >= call.size and every at in 0..call.size {
     if call[at] is some(note) { answer[at] is some(echo) and echo.spot == note.spot }
   }
+}
+
+spec fn is_light(slot: Note?) -> Bool {
+  if slot is some(note) { note.force is :tap | :ghost }
 }
 
 // The phrase that starts the contest, which has nothing to copy.
@@ -95,6 +99,21 @@ pub fn decorate(
 ) -> Phrase {
   require written.size == call.size, note_count(call) < notes <= call.size
 
+  claim result.size == written.size
+  claim if repeats(call, written) { repeats(result, call) and note_count(result) == notes }
+
+  // The rhythm has its written forces, the call's other notes are as they were, and the new ones
+  // are taps or ghosts.
+  claim every at in 0..written.size {
+    if written[at] is not none {
+      result[at] == written[at]
+    } else if call[at] is not none {
+      result[at] == call[at]
+    } else {
+      is_light(result[at])
+    }
+  }
+
   var answer: Phrase = List.filled_by(call.size, at => written[at] else call[at])
   add_notes(edit answer, slots_per_beat, notes - note_count(call), edit rng, may_accent: false)
   answer
@@ -102,6 +121,11 @@ pub fn decorate(
 
 // Tops a phrase that has a given rhythm in it, by slamming that rhythm and nothing else.
 pub fn slam(written: [Note?]) -> Phrase {
+  claim repeats(result, written) and repeats(written, result)
+  claim every slot in result {
+    if slot is some(note) { note.force is :slam }
+  }
+
   written.map(slot => slot.map(note => Note { ..note, force: :slam }))
 }
 
@@ -131,6 +155,9 @@ fn add_notes(
   }
 
   claim if count >= 0 { note_count(phrase) == note_count(old phrase) + count }
+  claim every at in 0..phrase.size {
+    if (old phrase)[at] is none and not may_accent { is_light(phrase[at]) }
+  }
 
   for _ in 0..count {
     at = pick_slot(phrase.size, edit rng, at => {

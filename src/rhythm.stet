@@ -58,6 +58,14 @@ pub fn Rhythm.first_beats(self, beats: Int) -> [Note?] { @steps[..beats * @steps
 pub fn Rhythm.written(self, beats: Int, slots_per_beat: Int) -> Phrase {
   require slots_per_beat % @steps_per_beat() == 0
 
+  claim result.size == beats * slots_per_beat
+
+  // A slot has a step's note if they start at the same time, and is empty otherwise.
+  spec width = 4 * slots_per_beat / @steps.size
+  claim every at in 0..result.size {
+    result[at] == if at % width == 0 { @steps[at / width] } else { none }
+  }
+
   steps = @first_beats(beats)
   slots_per_step = slots_per_beat / @steps_per_beat()
   List.filled_by(beats * slots_per_beat, at => if at % slots_per_step == 0 {

@@ -9,6 +9,11 @@ type Part = climb | roll | comeback
 const piece_size = 65_536
 
 pub fn write<E>(contest: Contest, add: fn([u8]) fails E) {
+  // Every blow gets a line, once and in order, and nothing else does.
+  spec blows = contest.blows()
+  claim before line(_, blow) { blow == blows[line.calls.size] }
+  claim if succeeds { line.calls.size == blows.size }
+
   var piece = "seconds,part,turn,drummer,spot,force,mug\n"
   for at, blow in contest.blows() {
     piece.add(line(part_of(contest, at), blow))
