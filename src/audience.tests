@@ -6,6 +6,7 @@ import ./listening { difference, left_ear, level_at, loudness, multiple_of, righ
 import ./phrase { Spot }
 import ./plain
 import ./recording
+import ./rhythm
 import ./shape { Shape, percent }
 import ./strike { Strike }
 import ./wav { Frame }
@@ -74,6 +75,16 @@ test "the hole's note stands out over any rhythm, from one note to sixteen accen
   set_time_limit(120s)
   duel = grooves.contest_of(each(grooves.extremes), each(148.0, 1000.0), 0, 5, 1)
   expect drowning_strikes(recording.strikes_of(duel)) == []
+}
+
+// A search of thousands of contests found that these cover the note the most.
+test "fast accents on the side don't drown the hole's note" {
+  set_time_limit(120s)
+  (pattern, tempo, seconds, stubbornness, seed) =
+    each(("SSSS SSSS SSSS SSSS", 738.8, 146, 0, 427), ("SSS SSS SSS SSS", 994.3, 103, 6, 619))
+
+  duel = contest.compose(tempo, seconds, stubbornness, seed, rhythm.parse(pattern))
+  expect drowning_strikes(recording.strikes_of(duel)[..1500]) == []
 }
 
 // In frames, from the quickest strokes, in triplets at the fastest tempo, to the slowest roll's.

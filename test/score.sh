@@ -41,3 +41,8 @@ cmp kept.wav duel.wav
 { "$PROGRAM" -t 1000 -l 60 --score - --out long.wav || echo $? > status; } | head -c 1 > /dev/null
 test "$(cat status)" -eq 1
 test "$(wc -c < long.wav)" -eq $((44 + 60 * 44100 * 4))
+
+# Over a rhythm too, asking for the score doesn't change the sound.
+exits_with 0 --rhythm "B.s|.sr|.s.|s.r" --tempo 160 --out plain.wav
+exits_with 0 --rhythm "B.s|.sr|.s.|s.r" --tempo 160 --out scored.wav --score scored.csv
+cmp plain.wav scored.wav
