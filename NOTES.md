@@ -71,6 +71,6 @@ The owner has settled these.
 - The score and the sound can't go to the same place, however it's spelled or linked to.
 - If the score's file can't be opened, or the sound can't be written, neither file is replaced. If
   the score fails later, the new sound stays, whole.
-- With a score, a pipe that closes early counts as a failure to write, and the exit is 1.
+- With a score, it's a failure to write if the reader of `-` leaves early, so the exit is 1.
 - A run that's interrupted leaves the old file as it was, and a hidden unfinished one beside it,
   which the next run to that name removes.

@@ -25,18 +25,61 @@ For a quick, close fight:
 | Option | Default | Meaning |
 |-|-|-|
 | `-t`, `--tempo` | 132 | Beats per minute, from 1 to 1000. |
-| `-l`, `--length` | 75 | Whole seconds, from 20 to the 24,347 that a WAV can hold. A tempo under 100 needs more than 20, and the command says how many. Under 30 is frantic, since a mug takes hundreds of blows. |
+| `-l`, `--length` | 75 | Whole seconds, from 20 to the 24,347 that a WAV can hold. A tempo under 100, or under 148 with a rhythm, needs more than 20, and the command says how many. Under 30 is frantic, since a mug takes hundreds of blows. |
 | `-s`, `--stubbornness` | 5 | From 0 to 10. A more stubborn doughnut pushes back harder and loses more narrowly: it ends as 98% mug at 0, and 71% at 10. |
 | `--seed` | 1 | Another number gives other rhythms. The same options always give the same file. |
+| `--rhythm` | none | A bar for the drummers to fight over. See below. |
 | `-o`, `--out` | duel.wav | The file to write or replace, or `-` for standard output. |
+| `--score` | none | A file to list the blows in, or `-` for standard output. See below. |
 
-It exits with 2 for a bad option, and with 1 if it can't write the file.
+It exits with 2 for a bad option, and with 1 if it can't write a file. No file is left half written.
+
+### Your own rhythm
+
+Here's a groove to try:
+
+    tmp/main --rhythm "B..s ..B. ..r. S..." --tempo 120 --length 60 --score score.csv
+
+A pattern is one bar of four beats, as 16 equal steps, or 12 for triplets (`"B.s|.sr|.s.|s.r"`).
+
+| Step | Meaning |
+|-|-|
+| `.` | A rest |
+| `b`, `s`, `r` | A tap on the belly, the side or the rim |
+| `B`, `S`, `R` | An accent there |
+
+Spaces and `|` are ignored. The bar may begin with a rest, but its first half needs a note.
+
+The left drummer opens with just your bar. It's then in every phrase, among taps and ghost notes
+that the seed chooses, and it comes back bare and slammed at least every seventh turn. After the
+roll, phrases last two beats and have its first half. The contest needs room for 37 beats in place
+of 25.
+
+### The score
+
+`--score` works with or without a rhythm, and never changes the sound. It has to go to another place
+than the sound does. It's CSV, with a line for each blow, and none for the teaspoon:
+
+    seconds,part,turn,drummer,spot,force,mug
+    0.500,climb,1,left,belly,accent,1.908
+    0.875,climb,1,left,side,tap,2.700
+
+| Column | Meaning |
+|-|-|
+| `seconds` | When the blow lands in the sound. |
+| `part` | `climb`, `roll` or `comeback`. |
+| `turn` | Counted from 1 through the whole duel. The roll is one turn, and the closing slam another. |
+| `drummer` | `left` or `right`. |
+| `spot` | `belly`, `side` or `rim`. |
+| `force` | `ghost`, `tap`, `accent` or `slam`. |
+| `mug` | How much of a mug the blow leaves, in percent. |
 
 ## How it works
 
-`form` shares out the time, `phrase` makes the rhythms, `shape` works out the dents, and `contest`
-puts those together as a list of blows. `tone` says how each shape rings, and `instrument` plays the
-blows and the `teaspoon` on the `body`, in the `room`, over the `hole`. `recording` makes the `wav`.
+`rhythm` reads your bar, `form` shares out the time, `phrase` makes the phrases, `shape` works out
+the dents, and `contest` puts those together as a list of blows. `tone` says how each shape rings,
+and `instrument` plays the blows and the `teaspoon` on the `body`, in the `room`, over the `hole`.
+`recording` makes the `wav`, `score` lists the blows, and `output` keeps the two files apart.
 
 ## What's proved
 
@@ -44,9 +87,9 @@ These hold for every run that doesn't panic.
 
 The contest:
 
-- It's composed from just the tempo, length, stubbornness and seed that the command read, and that
-  contest is the one that's handed to the synthesizer. What the tempo and the seed do to the rhythms
-  is only tested.
+- It's composed once, from just the tempo, length, stubbornness, seed and rhythm that the command
+  read, and that contest is the one that's handed to the synthesizer and to the score. What the
+  tempo and the seed do to the phrases is only tested.
 - It starts as a doughnut and ends more than 70% mug, by less when the doughnut is more stubborn.
 - Every blow dents it in its drummer's direction, by at most 1%, and nothing else changes the shape.
   That a dent is more than a token is only tested.
@@ -57,6 +100,16 @@ The contest:
   notes and leaves no gaps. That each turn does one of these to the turn before is only tested.
 - A drummer plays just the notes of a phrase, in order, each with its spot and force. Their timing
   is only tested.
+
+Your rhythm, and the score:
+
+- Every traded phrase has all the notes of your bar that fit in it, on their steps and spots.
+  Reading the pattern's letters as notes is only tested.
+- Slamming your rhythm plays just its notes, all as slams. Decorating it gives them their written
+  forces, keeps the other notes of the phrase before, and adds only taps and ghosts. Which turns do
+  which, and so how often it comes back bare, is only tested.
+- A line of the score is made for each blow, once and in order. What the lines say, and that they
+  reach the file, are only tested.
 
 The synthesizer:
 
@@ -92,14 +145,24 @@ measure the sound, and no person has listened.
 - **The hole's note is heard.** In five whole contests, at tempos from 40 to 1000, and in the start
   of seven fast ones, it stands out in every strike, as NOTES.md defines that. It also does, with
   3 dB to spare, in generated runs of slams. The thinnest margin that a search of contests found is
-  about 6 dB, at a tempo near 600 while the thing is a fifth mug.
+  about 6 dB, at a tempo near 600 while the thing is a fifth mug. It stands out over six extreme
+  rhythms too, and the thinnest margin in a search of 4,000 contests with rhythms was 5.7 dB, for
+  sixteen accents on the side at a tempo near 740.
 - **Stubbornness fights back.** In generated contests and the tightest ones, each step of it makes
-  the right drummer's phrases win back more ground.
+  the right drummer's phrases win back more ground, with a rhythm or without.
+- **Your rhythm is played as promised.** In generated contests, and the tightest ones from one note
+  to sixteen accents, each turn has the right notes, forces and times, and tops the one before.
+  Triplets stay on their grid.
+- **The score is what you hear.** Its lines match the synthesizer's strikes, and the sound is the
+  same with it and without.
+- **Without a rhythm, nothing has changed.** Five contests have the same bytes and commentary as
+  before there was a `--rhythm` (test/unchanged.sh).
 - **The settings are heard.** The pitch of the last clink gives the right mug for each stubbornness,
   and eight seeds give eight files.
-- **The rest:** the drummers alternate on the beat, each in their own ear and each topping the phrase
-  before; thuds turn to clinks; the hole keeps its pitch; no length with room for a contest is
-  refused; and the file has the right length.
+- **The rest:** the drummers alternate on the beat, each in their own ear and each topping the
+  phrase before; thuds turn to clinks; the hole keeps its pitch; no length with room for a contest
+  is refused; and the file has the right length.
 
 test/listen.py measures files from the built program. slow/longest.sh writes the longest contest,
-which takes up to about five minutes, and 180 MB.
+without a rhythm and then with the busiest one and a score. Each takes five or six minutes, and the
+second takes 270 MB.

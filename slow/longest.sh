@@ -1,5 +1,5 @@
 #!/bin/sh
-# Plays the longest contest that a WAV file can hold, at the fastest tempo. It takes a few minutes.
+# Plays the longest contest that a WAV file can hold, at the fastest tempo. Each run takes minutes.
 # Run it with PROGRAM set to the built program.
 set -e
 
