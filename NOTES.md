@@ -4,7 +4,7 @@
 None.
 
 ## Rules that must always hold
-These hold with any rhythm, and with none.
+These hold with any rhythm or none, and with any hush.
 
 1. The mug always wins.
 2. The tone changes only through blows. Every blow dents the thing, the left drummer's toward a mug
@@ -17,7 +17,10 @@ These hold with any rhythm, and with none.
 7. A more stubborn doughnut wins back more ground outside the roll, and loses more narrowly.
 8. If I give a rhythm, it's in every traded phrase.
 9. The score lists exactly the blows that I hear, and asking for it never changes the sound.
-10. Without a rhythm, the sound and the commentary are byte for byte as they were before `--rhythm`.
+10. Without a rhythm or a hush, the sound and the commentary are byte for byte as they were before
+    `--rhythm`.
+11. `--hush` changes the drone's level, and nothing else about the duel.
+12. Without `--hush`, or with 0, every file is byte for byte as it was before `--hush`.
 
 ## Other rules
 
@@ -64,6 +67,18 @@ The owner has settled these.
 - The answer to a bare phrase adds just two notes, or one after the roll, however short the time.
 - With 12 steps, every blow falls on a step, or on a half, a quarter (and so on) of one.
 - Each stubbornness reaches the same shapes as it does without a rhythm.
+
+### With a hush
+- The drone is the hole's note: both its steady hum and its swell after each strike. Its level is
+  measured against the thuds and clinks, which get louder in the file if the drone added to its peak.
+- Before the first blow, and from a quarter of a second after the latest strike, the drone is down
+  by the whole hush.
+- Rule 3 outranks the hush. For each strike's first tenth of a second, the drone comes down only by
+  as many whole decibels as leave its note heard with 3 dB to spare. Where strikes overlap, the one
+  that needs the most of it decides.
+- The drone never comes back up ahead of a strike. It takes up to 14 ms to rise, and 140 ms to sink,
+  and both ears get the same hush.
+- A higher number never makes it louder anywhere.
 
 ### The files
 - Every file peaks 1 dB under full scale.
