@@ -115,7 +115,7 @@ test "the hole's note clears an unbroken run of slams, on any shape" (gap: Gap, 
 // What would be heard next, which leaves the instrument as it is.
 fn going_on(instrument: Instrument, strikes: [Strike], count: Size) -> List<Frame> {
   var twin = copy instrument
-  twin.play(strikes, count)
+  twin.play(strikes, count).mixed()
 }
 
 // Earlier strikes keep the note loud, so a strike's own share only shows when it's taken away.

@@ -16,11 +16,19 @@ pub type Instrument {
   // Whatever is played, the hole's note is just where a steady 98 Hz would be by now.
   claim @now >= 0 and @hole.phase == @now % 450
 
+// A stretch of sound, with the hole's note kept apart from the thuds, the clinks and their echoes.
+pub data Tracks { note: List<Frame> = [], rest: List<Frame> = [] }
+
+pub fn Tracks.mixed(take self) -> List<Frame> {
+  for at, edit frame in @rest { frame = frame.plus(@note[at]) }
+  @rest
+}
+
 pub fn Instrument.new() -> Instrument { Instrument { body: Body(), hole: Hole(), room: Room() } }
 
 // Returns the next `count` frames. Every call has to pass the same strikes, in order of time.
-pub fn Instrument.play(edit self, strikes: [Strike], count: Size) -> List<Frame> {
-  claim result.size == count and @now == old @now + count
+pub fn Instrument.play(edit self, strikes: [Strike], count: Size) -> Tracks {
+  claim result.note.size == count and result.rest.size == count and @now == old @now + count
 
   // The strikes land in turn, and none that's due is left out.
   claim before Instrument.hit(_, strike) {
@@ -39,15 +47,17 @@ pub fn Instrument.play(edit self, strikes: [Strike], count: Size) -> List<Frame>
   }
 
   start = @now
-  var frames = List.filled(count, Frame {})
+  var note = List.filled(count, Frame {}), rest = List.filled(count, Frame {})
   while strikes.get(@next_strike) is some(strike) and strike.frame < start + count {
-    @sound(edit frames[@now - start..strike.frame - start])
+    from = @now - start
+    to = strike.frame - start
+    @sound(edit note[from..to], edit rest[from..to])
     @hit(strike)
     @next_strike += 1
   }
 
-  @sound(edit frames[@now - start..])
-  frames
+  @sound(edit note[@now - start..], edit rest[@now - start..])
+  Tracks { note, rest }
 }
 
 fn Instrument.hit(edit self, strike: Strike) {
@@ -62,11 +72,11 @@ fn Instrument.hit(edit self, strike: Strike) {
   @hole.hit(strike)
 }
 
-fn Instrument.sound(edit self, edit frames: [Frame]) {
-  @body.sound(edit frames)
-  @room.sound(edit frames)
+fn Instrument.sound(edit self, edit note: [Frame], edit rest: [Frame]) {
+  @body.sound(edit rest)
+  @room.sound(edit rest)
 
-  // The hole comes after the room, whose echoes could cancel a steady note.
-  @hole.sound(edit frames)
-  @now += frames.size
+  // The hole stays out of the room, whose echoes could cancel a steady note.
+  @hole.sound(edit note)
+  @now += note.size
 }

@@ -1,12 +1,13 @@
 import ./listening { left_ear, level_at, loudness }
 import ./phrase { Force, Spot }
+import ./plain
 import ./shape { Shape, percent }
 import ./strike { Beater }
 import ./wav { frames_in }
 
 fn heard(strikes: [Strike], count: Size) -> List<F64> {
   var instrument = Instrument()
-  left_ear(instrument.play(strikes, count))
+  left_ear(instrument.play(strikes, count).mixed())
 }
 
 fn stick(frame: Int, shape: Shape) -> Strike {
@@ -23,8 +24,19 @@ test "a strike sounds from its own frame on" {
 test "the size of the blocks makes no difference" {
   strikes = [0, 999, 1000, 1001, 2500].map(frame => stick(frame, 60 * percent))
   var instrument = Instrument(), pieces = List<F64>()
-  for _ in 0..4 { pieces.append(left_ear(instrument.play(strikes, 1000))) }
+  for _ in 0..4 {
+    pieces.append(left_ear(instrument.play(strikes, 1000).mixed()))
+  }
+
   for at, sample in heard(strikes, 4000) { expect sample.is_near(pieces[at], 1e-8) }
+}
+
+test "one track has just the hole's note, and the other has all the rest" {
+  strikes = [stick(100, percent), stick(900, 60 * percent)]
+  var instrument = Instrument()
+  tracks = instrument.play(strikes, 3000)
+  expect tracks.note == plain.hole_alone(strikes, 3000)
+  expect tracks.rest == plain.body_in_room(strikes, 3000)
 }
 
 // Taking the weaker of the note's first two harmonics keeps a thud from passing for the hole.

@@ -62,7 +62,7 @@ fn perform<E>(strikes: [Strike], frame_count: FrameCount, listen: fn([Frame]) fa
     invariant instrument.next_strike == Instrument.hit.calls.size <= strikes.size
 
     start = instrument.now
-    var frames = instrument.play(strikes, min(block_size, frame_count - start))
+    var frames = instrument.play(strikes, min(block_size, frame_count - start)).mixed()
     for at, edit frame in frames { frame = frame.times(edge_fade(start + at, frame_count)) }
     listen(frames)
   }
