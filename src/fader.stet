@@ -2,7 +2,7 @@
 // for a moment when a strike would drown it.
 import ./wav { Frame }
 
-const most_decibels = 20
+pub const most_decibels = 20
 
 // How far the note is turned down.
 pub type Decibels = Int where 0 <= it <= most_decibels

@@ -4,11 +4,11 @@ import ./strike { Strike }
 import ./wav { Frame }
 
 // One cycle of the note, in frames. That makes it 98 Hz, a low G.
-const period = 450
+pub const period = 450
 
 // The overtones are strong enough for small speakers, which can't play the note itself. Fast
 // thuds can pile up on all of the first four harmonics at once, so there are four more above them.
-const harmonic_levels = [0.75, 0.9, 0.35, 0.15, 0.15, 0.15, 0.15, 0.15]
+pub const harmonic_levels = [0.75, 0.9, 0.35, 0.15, 0.15, 0.15, 0.15, 0.15]
 
 const hum = Frame { left: 0.009, right: 0.009 }
 
