@@ -2,6 +2,7 @@ import cli
 import io
 import ./commentary
 import ./contest { Contest, Stubbornness }
+import ./fader { Decibels }
 import ./form { Seconds, Tempo }
 import ./output
 import ./recording
@@ -18,6 +19,9 @@ data Options {
   // triplets: . is a rest, b, s or r a tap on the belly, side or rim, and B, S
   // or R an accent. Spaces and | are ignored, and the first half needs a note
   rhythm: Text?,
+  // how many decibels to turn the low drone down. Under a strike it may come
+  // down less, so that its note can still be heard
+  hush: Decibels = 0,
   out: cli.FileOrDash?,    // where to write it, if not duel.wav
   score: cli.FileOrDash?,  // where to save the blows too, as CSV
 }
@@ -27,6 +31,7 @@ Options is cli.Cli {
   length as "-l --length SECONDS",
   stubbornness as "-s --stubbornness",
   rhythm as "--rhythm PATTERN",
+  hush as "--hush DB",
   out as "-o --out FILE",
   score as "--score FILE"
 }
@@ -47,7 +52,7 @@ claim before contest.compose(tempo, seconds, stubbornness, seed, bar) {
 }
 
 // What's recorded is all of that contest.
-claim before recording.write(strikes, frame_count, _) {
+claim before recording.write(strikes, frame_count, _, _) {
   any contest.compose(_, _, _, _, _) returned duel {
     identical(strikes, recording.strikes_of(duel)) and frame_count == duel.frame_count
   }
@@ -85,11 +90,11 @@ fn main() -> u8 {
 
       // With one save inside the other, a bad name for either leaves both files as they were.
       output.save(score_file.path(), add_lines => {
-        output.save(destination, add => record(duel, add))
+        output.save(destination, add => record(duel, options.hush, add))
         score.write(duel, add_lines)
       })
     } else {
-      io.save_or_print(destination, add => record(duel, add))
+      io.save_or_print(destination, add => record(duel, options.hush, add))
     }
   } catch e {
     return io.report(1, "duel: {e}")
@@ -100,6 +105,6 @@ fn main() -> u8 {
   0
 }
 
-fn record(duel: Contest, add: fn([u8]) fails io.Error) {
-  recording.write(recording.strikes_of(duel), duel.frame_count, add)
+fn record(duel: Contest, hush: Decibels, add: fn([u8]) fails io.Error) {
+  recording.write(recording.strikes_of(duel), duel.frame_count, hush, add)
 }

@@ -1,5 +1,8 @@
 // These tests run the real main on a simulated machine.
 import server/scenarios { CommandResult, read_file, read_file_bytes, run_command, write_file }
+import ./listening { decibels, difference, left_ear, multiple_of, tapered }
+import ./plain
+import ./wav { frames_in }
 
 fn with_tool(scene: fn()) { scenarios.run(main, autostart: false, scene) }
 
@@ -42,7 +45,7 @@ test "a file that can't be written is reported" with scenarios {
 fn file_of(tempo: Tempo, seconds: Seconds, stubbornness: Stubbornness, seed: Int) -> List<u8> {
   duel = contest.compose(tempo, seconds, stubbornness, seed)
   var bytes = List<u8>()
-  recording.write(recording.strikes_of(duel), duel.frame_count, piece => bytes.extend(piece))
+  recording.write(recording.strikes_of(duel), duel.frame_count, 0, piece => bytes.extend(piece))
   bytes
 }
 
@@ -186,5 +189,72 @@ test "a bad rhythm, or too little room for one, is refused with the reason" with
     expect run_command("--rhythm {arguments} --score score.csv")
       == CommandResult { exit_code: 2, stderr: "duel: {reason}\n" }
     expect read_file("duel.wav") is none and read_file("score.csv") is none
+  })
+}
+
+test "a hush of 0 is today's sound" with scenarios {
+  expected = file_of(132.0, 20, 5, 1)
+  with_tool(() => {
+    outcome = run_command("--hush 0 -l 20")
+    expect outcome.exit_code == 0 and outcome.stdout == "" and outcome.stderr.contains("wins")
+    expect read_file_bytes("duel.wav") == expected
+  })
+}
+
+// How many decibels duel.wav's drone is down between two times, against its thuds and clinks.
+fn drone_cut(duel: Contest, from: F64, to: F64) -> F64 {
+  bytes = read_file_bytes("duel.wav") else panic("there's no sound")
+  heard =
+    bytes[44..].chunks(4).map(frame => F64(i16.wrap(frame.le16(0) else panic("it's cut off"))))
+  strikes = recording.strikes_of(duel)
+  note = left_ear(plain.hole_alone(strikes, duel.frame_count))
+  rest = left_ear(plain.body_in_room(strikes, duel.frame_count))
+
+  // The last clink is far above the drone, so it gives the file's scale.
+  clink = strikes[strikes.size - 1].frame
+  scale = multiple_of(tapered(heard[clink..][..22_050]), tapered(rest[clink..][..22_050]))
+  start = frames_in(from)
+  end = frames_in(to)
+  drone = difference(heard[start..end].map(sample => sample / scale), rest[start..end])
+  -decibels(multiple_of(drone, note[start..end]))
+}
+
+test "a hush turns the drone down before the first blow" with scenarios {
+  set_time_limit(120s)
+  duel = contest.compose(132.0, 75, 5, 1)
+  with_tool(() => {
+    outcome = run_command("--hush 2")
+    expect outcome == CommandResult { stderr: "{commentary.describe(duel)}\n" }
+    expect outcome.stderr.contains("648")
+    expect drone_cut(duel, 0.3, 0.5).is_near(2.0, 0.05)
+  })
+}
+
+test "a hush turns the drone down in a slow groove's rests, and leaves the score" with scenarios {
+  set_time_limit(120s)
+  groove = "B... .... S... ...."
+  duel = contest.compose(60.0, 90, 10, 1, rhythm.parse(groove))
+  with_tool(() => {
+    (lines, _) = scored("--hush 3 --rhythm '{groove}' -t 60 -l 90 -s 10", "crumb")
+    expect lines[0].starts_with("0.500,") and lines[1].starts_with("2.500,")
+    expect read_file("score.csv") == score_of(duel)
+    expect drone_cut(duel, 0.75, 2.5).is_near(3.0, 0.05)
+  })
+}
+
+test "any other hush is refused by name, and no file is written" with scenarios {
+  arguments = each("--hush 21", "--hush=-3", "--hush -3", "--hush 1.5", "--hush ''", "--hush")
+  with_tool(() => {
+    outcome = run_command("--score score.csv {arguments}")
+    expect outcome.exit_code == 2 and outcome.stdout == "" and outcome.stderr.contains("--hush")
+    expect read_file("duel.wav") is none and read_file("score.csv") is none
+  })
+}
+
+test "a hush doesn't make room for a contest that's too short" with scenarios {
+  with_tool(() => {
+    outcome = run_command("--hush 3 -t 60 -l 29")
+    expect outcome.exit_code == 2 and outcome.stdout == "" and outcome.stderr.contains("30")
+    expect read_file("duel.wav") is none
   })
 }

@@ -1,5 +1,7 @@
 // Turns a contest into the bytes of a WAV file, a block at a time.
 import ./contest { Contest }
+import ./fader { Allowance, Decibels, Fader }
+import ./headroom
 import ./instrument { Instrument }
 import ./shape { percent }
 import ./strike { Strike }
@@ -36,20 +38,37 @@ pub fn strikes_of(contest: Contest) -> List<Strike> {
 
 // The strikes are played twice, first just to find their peak. That way nothing clips or has to be
 // squashed, and hours of sound needn't be kept in memory.
-pub fn write<E>(strikes: [Strike], frame_count: FrameCount, add: fn([u8]) fails E) {
-  claim before perform(played, length, _) { identical(played, strikes) and length == frame_count }
+pub fn write<E>(strikes: [Strike], frame_count: FrameCount, hush: Decibels, add: fn([u8]) fails E) {
+  claim before perform(played, length, _, _, _) {
+    identical(played, strikes) and length == frame_count
+  }
 
   add(wav.header(frame_count))
 
+  // Measuring takes one more playing, which only a hush needs.
+  allowances: List<Allowance> = if hush == 0 { [] } else { headroom.allowances(strikes) }
+
   var peak = 0.0
-  perform(strikes, frame_count, frames => {
+  perform(strikes, frame_count, hush, allowances, frames => {
     for frame in frames { peak = max(peak, frame.peak()) }
   })
 
-  perform(strikes, frame_count, frames => add(wav.encode(frames, peak_level / peak)))
+  perform(
+    strikes,
+    frame_count,
+    hush,
+    allowances,
+    frames => add(wav.encode(frames, peak_level / peak)),
+  )
 }
 
-fn perform<E>(strikes: [Strike], frame_count: FrameCount, listen: fn([Frame]) fails E) {
+fn perform<E>(
+  strikes: [Strike],
+  frame_count: FrameCount,
+  hush: Decibels,
+  allowances: [Allowance],
+  listen: fn([Frame]) fails E,
+) {
   // A strike that came outside the file would never be heard.
   require strikes.all(strike => 0 <= strike.frame < frame_count)
 
@@ -57,12 +76,14 @@ fn perform<E>(strikes: [Strike], frame_count: FrameCount, listen: fn([Frame]) fa
   claim before Instrument.play(_, played, _) { identical(played, strikes) }
   claim if succeeds { Instrument.hit.calls.size == strikes.size }
 
-  var instrument = Instrument()
+  var instrument = Instrument(), fader = Fader(hush)
   while instrument.now < frame_count {
     invariant instrument.next_strike == Instrument.hit.calls.size <= strikes.size
 
     start = instrument.now
-    var frames = instrument.play(strikes, min(block_size, frame_count - start)).mixed()
+    var tracks = instrument.play(strikes, min(block_size, frame_count - start))
+    if hush > 0 { fader.turn_down(edit tracks.note, allowances) }
+    var frames = tracks.mixed()
     for at, edit frame in frames { frame = frame.times(edge_fade(start + at, frame_count)) }
     listen(frames)
   }

@@ -1,9 +1,9 @@
 import ./form
 import ./plain
 
-fn recorded(strikes: [Strike], frame_count: FrameCount) -> List<u8> {
+fn recorded(strikes: [Strike], frame_count: FrameCount, hush: Decibels = 0) -> List<u8> {
   var bytes = List<u8>()
-  write(strikes, frame_count, piece => bytes.extend(piece))
+  write(strikes, frame_count, hush, piece => bytes.extend(piece))
   bytes
 }
 
@@ -21,12 +21,12 @@ test "the file has just the frames that were asked for" {
 }
 
 test "however many blows pile up, the peak is just under full scale" {
-  samples = samples_of(recorded(List.filled(each(1, 200), slam(15_000)), 30_000))
+  samples = samples_of(recorded(List.filled(each(1, 200), slam(15_000)), 30_000, each(0, 20)))
   expect samples.map(sample => sample.abs()).max() == 29_163
 }
 
 test "the file starts and ends in silence" {
-  samples = samples_of(recorded([slam(100), slam(29_900)], 30_000))
+  samples = samples_of(recorded([slam(100), slam(29_900)], 30_000, each(0, 20)))
   expect samples[..2] == [0, 0] and samples.last_items(2) == [0, 0]
 }
 
