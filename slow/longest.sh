@@ -6,12 +6,13 @@ set -e
 size=$("$PROGRAM" --tempo 1000 --length 24347 --stubbornness 10 --out - | wc -c)
 test "$size" -eq $((44 + 24347 * 44100 * 4))
 
-# The same over the busiest rhythm, with its score, which has a line for each blow.
+# The same over the busiest rhythm, with the deepest hush and the score, which has a line for each
+# blow.
 folder=$(mktemp -d)
 trap 'rm -r "$folder"' EXIT
 size=$(
   "$PROGRAM" --tempo 1000 --length 24347 --stubbornness 10 --rhythm "BBBB BBBB BBBB BBBB" \
-    --score "$folder/score.csv" --out - 2> "$folder/commentary.txt" | wc -c
+    --hush 20 --score "$folder/score.csv" --out - 2> "$folder/commentary.txt" | wc -c
 )
 test "$size" -eq $((44 + 24347 * 44100 * 4))
 blows=$(sed -n 's/.*after \(.*\) blows\./\1/p' "$folder/commentary.txt" | tr -d ,)

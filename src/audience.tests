@@ -1,5 +1,6 @@
 // Listens to whole contests, strike by strike, in the ear that each strike is nearer to.
 import ./contest
+import ./fader { Decibels }
 import ./grooves
 import ./instrument { Instrument }
 import ./listening { difference, left_ear, level_at, loudness, multiple_of, right_ear, tapered }
@@ -32,9 +33,9 @@ fn stands_out(note: [F64], rest: [F64], margin: F64) -> Bool {
 }
 
 // The places of the strikes whose first tenth of a second doesn't let the hole's note be heard.
-fn drowning_strikes(strikes: [Strike], margin: F64 = 1.0) -> List<Int> {
+fn drowning_strikes(strikes: [Strike], margin: F64 = 1.0, hush: Decibels = 0) -> List<Int> {
   end = strikes[strikes.size - 1].frame + 10 * cycle
-  hole = plain.hole_alone(strikes, end)
+  hole = plain.hushed_hole(strikes, end, hush)
   body = plain.body_in_room(strikes, end)
   var drowning = List<Int>()
   for at, strike in strikes {
@@ -51,7 +52,8 @@ fn drowning_strikes(strikes: [Strike], margin: F64 = 1.0) -> List<Int> {
 test "the hole's note stands out in every strike of a contest" {
   set_time_limit(120s)
   (tempo, seconds) = each((132.0, 75), (132.0, 20), (40.0, 45), (400.0, 30), (1000.0, 20))
-  expect drowning_strikes(recording.strikes_of(contest.compose(tempo, seconds, 5, 1))) == []
+  strikes = recording.strikes_of(contest.compose(tempo, seconds, 5, 1))
+  expect drowning_strikes(strikes, hush: each(0, 20)) == []
 }
 
 // Searches of thousands of contests found these, whose doughy starts cover the note the most.
@@ -68,13 +70,13 @@ test "thuds that leave no gap don't drown the hole's note" {
   )
 
   strikes = recording.strikes_of(contest.compose(tempo, seconds, stubbornness, seed))
-  expect drowning_strikes(strikes[..2000]) == []
+  expect drowning_strikes(strikes[..2000], hush: each(0, 20)) == []
 }
 
 test "the hole's note stands out over any rhythm, from one note to sixteen accents" {
   set_time_limit(120s)
   duel = grooves.contest_of(each(grooves.extremes), each(148.0, 1000.0), 0, 5, 1)
-  expect drowning_strikes(recording.strikes_of(duel)) == []
+  expect drowning_strikes(recording.strikes_of(duel), hush: each(0, 20)) == []
 }
 
 // A search of thousands of contests found that these cover the note the most.
@@ -84,7 +86,7 @@ test "fast accents on the side don't drown the hole's note" {
     each(("SSSS SSSS SSSS SSSS", 738.8, 146, 0, 427), ("SSS SSS SSS SSS", 994.3, 103, 6, 619))
 
   duel = contest.compose(tempo, seconds, stubbornness, seed, rhythm.parse(pattern))
-  expect drowning_strikes(recording.strikes_of(duel)[..1500]) == []
+  expect drowning_strikes(recording.strikes_of(duel)[..1500], hush: each(0, 20)) == []
 }
 
 // In frames, from the quickest strokes, in triplets at the fastest tempo, to the slowest roll's.
@@ -110,6 +112,15 @@ test "the hole's note clears an unbroken run of slams, on any shape" (gap: Gap, 
   for step in 0..=25 {
     expect drowning_strikes(run_of_slams(4 * step * percent, gap, motif), margin: 1.42) == []
   }
+}
+
+test "no hush drowns the hole's note in a run of slams" (
+  shape: Shape,
+  gap: Gap,
+  motif: Motif,
+  hush: Decibels,
+) {
+  expect drowning_strikes(run_of_slams(shape, gap, motif), hush: hush) == []
 }
 
 // What would be heard next, which leaves the instrument as it is.

@@ -242,6 +242,21 @@ test "a hush turns the drone down in a slow groove's rests, and leaves the score
   })
 }
 
+test "the deepest hush is whole at both ends, and deep under the strikes" with scenarios {
+  set_time_limit(120s)
+  duel = contest.compose(132.0, 75, 5, 1)
+  with_tool(() => {
+    expect run_command("--hush 20") == CommandResult { stderr: "{commentary.describe(duel)}\n" }
+    expect drone_cut(duel, 0.3, 0.5).is_near(20.0, 0.05)
+    expect drone_cut(duel, 74.25, 74.7).is_near(20.0, 0.05)
+
+    // The climb, the roll, the comeback and the teaspoon's lap.
+    for (from, to) in [(0.5, 42.0), (42.5, 45.0), (46.0, 70.0), (70.5, 74.0)] {
+      expect 10.0 < drone_cut(duel, from, to) < 20.0
+    }
+  })
+}
+
 test "any other hush is refused by name, and no file is written" with scenarios {
   arguments = each("--hush 21", "--hush=-3", "--hush -3", "--hush 1.5", "--hush ''", "--hush")
   with_tool(() => {

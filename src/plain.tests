@@ -1,5 +1,8 @@
-// A model of the sound, made in one piece, with no blocks, no clock and no Instrument.
+// A model of the sound, made in one piece, with no blocks, no clock and no Instrument, except
+// for the one that measures a hush's headroom.
 import ./body { Body }
+import ./fader { Decibels, Fader }
+import ./headroom
 import ./hole { Hole }
 import ./room { Room }
 import ./strike { Strike }
@@ -29,8 +32,14 @@ pub fn hole_alone(strikes: [Strike], frame_count: Int) -> List<Frame> {
   frames
 }
 
-pub fn mix(strikes: [Strike], frame_count: Int) -> List<Frame> {
-  note = hole_alone(strikes, frame_count)
+pub fn hushed_hole(strikes: [Strike], frame_count: Int, hush: Decibels) -> List<Frame> {
+  var frames = hole_alone(strikes, frame_count), fader = Fader(hush)
+  if hush > 0 { fader.turn_down(edit frames, headroom.allowances(strikes)) }
+  frames
+}
+
+pub fn mix(strikes: [Strike], frame_count: Int, hush: Decibels) -> List<Frame> {
+  note = hushed_hole(strikes, frame_count, hush)
   rest = body_in_room(strikes, frame_count)
   List.filled_by(frame_count, at => note[at].plus(rest[at]))
 }

@@ -44,15 +44,15 @@ test "the teaspoon's lap fills the time after the drumming" (tempo: form.Tempo, 
   expect taps.last()?.frame == duel.frame_count - 44_100
 }
 
-fn expect_the_plain_mix(strikes: [Strike], frame_count: FrameCount) {
+fn expect_the_plain_mix(strikes: [Strike], frame_count: FrameCount, hush: Decibels) {
   var levels = List<F64>()
-  for at, frame in plain.mix(strikes, frame_count) {
+  for at, frame in plain.mix(strikes, frame_count, hush) {
     fade = min(F64(min(at, frame_count - 1 - at)) / (0.3 * 44_100.0), 1.0)
     levels.extend([frame.left * fade, frame.right * fade])
   }
 
   peak = levels.map(level => level.abs()).max() else panic("there are frames")
-  samples = samples_of(recorded(strikes, frame_count))
+  samples = samples_of(recorded(strikes, frame_count, hush))
   expect samples.size == levels.size
   expect every at in 0..samples.size {
     F64(samples[at]).is_near(levels[at] / peak * 0.89 * 32_767.0, 0.51)
@@ -61,10 +61,10 @@ fn expect_the_plain_mix(strikes: [Strike], frame_count: FrameCount) {
 
 test "a contest's file is the plain mix of all its strikes" {
   duel = contest.compose(each(132.0, 1000.0), 20, 10, 1)
-  expect_the_plain_mix(strikes_of(duel), duel.frame_count)
+  expect_the_plain_mix(strikes_of(duel), duel.frame_count, each(0, 20))
 }
 
 test "no strike is lost at the edge of a block or of the file, or in a tie" {
   frames = [0, 0, block_size - 1, block_size, block_size, block_size + 1, 3 * block_size - 1]
-  expect_the_plain_mix(frames.map(slam), 3 * block_size + each(0, 1, 1000))
+  expect_the_plain_mix(frames.map(slam), 3 * block_size + each(0, 1, 1000), each(0, 7))
 }

@@ -46,3 +46,9 @@ test "$(wc -c < long.wav)" -eq $((44 + 60 * 44100 * 4))
 exits_with 0 --rhythm "B.s|.sr|.s.|s.r" --tempo 160 --out plain.wav
 exits_with 0 --rhythm "B.s|.sr|.s.|s.r" --tempo 160 --out scored.wav --score scored.csv
 cmp plain.wav scored.wav
+
+# A hush changes the sound, but not the score, and it works down a pipe.
+exits_with 0 --hush 12 --score hushed.csv --out hushed.wav
+cmp hushed.csv score.csv
+if cmp -s hushed.wav duel.wav; then exit 1; fi
+"$PROGRAM" --length 20 --hush 12 --out - | cmp - hushed.wav

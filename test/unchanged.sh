@@ -6,9 +6,11 @@ set -e
 same_as_before() {
   expected=$1
   shift
-  : > score.csv
-  "$PROGRAM" "$@" 2> commentary.txt
-  test "$(cat duel.wav commentary.txt score.csv | sha256sum | cut -c 1-16)" = "$expected"
+  for hush in "" --hush=0; do
+    : > score.csv
+    "$PROGRAM" "$@" $hush 2> commentary.txt
+    test "$(cat duel.wav commentary.txt score.csv | sha256sum | cut -c 1-16)" = "$expected"
+  done
 }
 
 # As the program wrote them before it had --rhythm.
