@@ -24,13 +24,23 @@ const gains: List<F64> = List.filled_by(
 )
 
 pub type Fader {
-  hush: Decibels,
+  pub readonly hush: Decibels,
   notches: Int,
   // For each number of decibels, the frame at which the strikes that allow just that many go stale.
   held_until: [Int; 21] = [0; 21],
   now: Int = 0,
   next_allowance: Int = 0,
+  // When the latest strike came. Until there's one, that's long ago.
+  struck_at: ProofOnly<Int> = proof_only(-44_100),
 }
+  // The note is never louder than with no hush, or down by more than the hush.
+  claim 0 <= @notches <= 300 * @hush
+  // Before the first strike, and a quarter of a second after the latest, it's down by all of it.
+  claim if @now - @struck_at >= 44_100 / 4 { @notches == 300 * @hush }
+  // That's because every hold ends in time for the fader to sink.
+  claim @struck_at <= @now
+    and every until in @held_until { until <= @now or until <= @struck_at + fresh_frames }
+    and @notches >= min(300 * @hush, @now - @struck_at - fresh_frames)
 
 pub fn Fader.new(hush: Decibels) -> Fader { Fader { hush, notches: hush * notches_per_decibel } }
 
@@ -47,9 +57,20 @@ pub fn Fader.turn_down(edit self, edit note: [Frame], allowances: [Allowance]) {
   }
 }
 
-fn Fader.hold(edit self, decibels: Decibels) { @held_until[decibels] = @now + fresh_frames }
+fn Fader.hold(edit self, decibels: Decibels) {
+  @held_until[decibels] = @now + fresh_frames
+  @struck_at = proof_only(@now)
+}
 
 fn Fader.advance(edit self) {
+  // It never jumps by more than a thirtieth of a decibel.
+  claim (@notches - old @notches).abs() <= 300 / 30
+
+  // While a strike is fresh, the fader rises at full speed until it's within that one's allowance.
+  claim every decibels in 0..=20 {
+    if old @now < @held_until[decibels] { @notches <= max(300 * decibels, old @notches - 10) }
+  }
+
   goal = @allowed() * notches_per_decibel
   @notches = goal.clamp(@notches - rise_notches, @notches + 1)
   @now += 1
@@ -57,9 +78,24 @@ fn Fader.advance(edit self) {
 
 // The hush, or less if a fresh strike allows less.
 fn Fader.allowed(self) -> Decibels {
+  claim result == @hush or (result < @hush and @now < @held_until[result])
+  claim every less in 0..result { @now >= @held_until[less] }
+
   for decibels in 0..@hush {
     if @now < @held_until[decibels] { return decibels }
   }
 
   @hush
+}
+
+// Over the same strikes, a higher hush starts out no louder, and so by this it stays no louder.
+pub fn higher_hush_stays_quieter(edit lighter: Fader, edit deeper: Fader) -> Bool {
+  require lighter.held_until == deeper.held_until and lighter.now == deeper.now
+  require lighter.hush <= deeper.hush and lighter.notches <= deeper.notches
+
+  claim result
+
+  lighter.advance()
+  deeper.advance()
+  lighter.notches <= deeper.notches
 }

@@ -25,6 +25,9 @@ const probes: List<List<(F64, F64)>> = List.filled_by(harmonic_levels.size, inde
 
 // Plays the strikes with no hush, keeping only the sound in which the next one is fresh.
 pub fn allowances(strikes: [Strike]) -> List<Allowance> {
+  // Each strike has one, on its own frame.
+  claim result.map(allowance => allowance.frame) == strikes.map(strike => strike.frame)
+
   var instrument = Instrument(), fresh = Tracks {}, found = List<Allowance>()
   for strike in strikes {
     end = strike.frame + fresh_frames

@@ -58,6 +58,11 @@ claim before recording.write(strikes, frame_count, _, _) {
   }
 }
 
+// The hush is the one that was given.
+claim before recording.write(_, _, hush, _) {
+  any cli.read<Options>(_, _, _, _, _) returned options { hush == options.hush }
+}
+
 // The score is of that contest too.
 claim before score.write(scored, _) {
   any contest.compose(_, _, _, _, _) returned duel { identical(scored, duel) }

@@ -39,8 +39,15 @@ pub fn strikes_of(contest: Contest) -> List<Strike> {
 // The strikes are played twice, first just to find their peak. That way nothing clips or has to be
 // squashed, and hours of sound needn't be kept in memory.
 pub fn write<E>(strikes: [Strike], frame_count: FrameCount, hush: Decibels, add: fn([u8]) fails E) {
-  claim before perform(played, length, _, _, _) {
-    identical(played, strikes) and length == frame_count
+  claim before perform(played, length, depth, _, _) {
+    identical(played, strikes) and length == frame_count and depth == hush
+  }
+
+  // A hush always goes with the headroom that was measured for these very strikes.
+  claim before perform(_, _, _, allowed, _) {
+    hush == 0 or any headroom.allowances(measured) returned found {
+      identical(measured, strikes) and allowed == found
+    }
   }
 
   add(wav.header(frame_count))
@@ -75,6 +82,11 @@ fn perform<E>(
   // Every strike lands, from the first to the last.
   claim before Instrument.play(_, played, _) { identical(played, strikes) }
   claim if succeeds { Instrument.hit.calls.size == strikes.size }
+
+  // The fader has just this hush and these allowances, and with no hush it's left out.
+  claim before Fader.turn_down(hand, _, allowed) {
+    hand.hush == hush and hush > 0 and allowed == allowances
+  }
 
   var instrument = Instrument(), fader = Fader(hush)
   while instrument.now < frame_count {
