@@ -70,7 +70,7 @@ The owner has settled these.
 
 ### With a hush
 - The drone is the hole's note: both its steady hum and its swell after each strike. Its level is
-  measured against the thuds and clinks, which get louder in the file if the drone added to its peak.
+  measured against the thuds and clinks, since the whole file is scaled to keep its peak.
 - Before the first blow, and from a quarter of a second after the latest strike, the drone is down
   by the whole hush.
 - Rule 3 outranks the hush. For each strike's first tenth of a second, the drone comes down only by

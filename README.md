@@ -29,6 +29,7 @@ For a quick, close fight:
 | `-s`, `--stubbornness` | 5 | From 0 to 10. A more stubborn doughnut pushes back harder and loses more narrowly: it ends as 98% mug at 0, and 71% at 10. |
 | `--seed` | 1 | Another number gives other rhythms. The same options always give the same file. |
 | `--rhythm` | none | A bar for the drummers to fight over. See below. |
+| `--hush` | 0 | Whole decibels to turn the low drone down by, from 0 to 20. See below. |
 | `-o`, `--out` | duel.wav | The file to write or replace, or `-` for standard output. |
 | `--score` | none | A file to list the blows in, or `-` for standard output. See below. |
 
@@ -55,6 +56,21 @@ that the seed chooses, and it comes back bare and slammed at least every seventh
 roll, phrases last two beats and have its first half. The contest needs room for 37 beats in place
 of 25.
 
+### Turning the drone down
+
+To lay the duel under a voice or a tune:
+
+    tmp/main --hush 12
+
+The drone is the hole's note. It's down by the whole hush before the first blow, and wherever a
+quarter of a second has passed since the latest strike. Under the drumming and the teaspoon it comes
+down as far as it can while the note is still heard in every strike. In the default contest that's
+at least 5 dB and typically 11 or 12, so higher numbers mostly deepen the rests.
+
+The thuds, the clinks, their echoes, the score and the commentary stay the same. The file still
+peaks 1 dB under full scale, so with less drone in it the rest can come out a few decibels louder.
+A hush takes about 70% longer to write.
+
 ### The score
 
 `--score` works with or without a rhythm, and never changes the sound. It has to go to another place
@@ -79,7 +95,9 @@ than the sound does. It's CSV, with a line for each blow, and none for the teasp
 `rhythm` reads your bar, `form` shares out the time, `phrase` makes the phrases, `shape` works out
 the dents, and `contest` puts those together as a list of blows. `tone` says how each shape rings,
 and `instrument` plays the blows and the `teaspoon` on the `body`, in the `room`, over the `hole`.
-`recording` makes the `wav`, `score` lists the blows, and `output` keeps the two files apart.
+For a hush, `headroom` measures how much of the hole's note each strike can spare, and the `fader`
+turns it down. `recording` makes the `wav`, `score` lists the blows, and `output` keeps the two
+files apart.
 
 ## What's proved
 
@@ -126,6 +144,16 @@ The synthesizer:
 - The sizes in the WAV header are right for the number of samples that it's given. That the file
   then holds those samples is only tested.
 
+The hush:
+
+- A fader is only ever given the hush that the command read, and the headroom that was measured for
+  the contest's strikes, with an entry on each strike's sample. With a hush of 0 none is applied.
+  That the measurements are right, and that the fader acts on each in time, are only tested.
+- The fader's setting is never above today's level, or more than the hush below it. It's down by the
+  whole hush until it's told of a strike, and from a quarter of a second after the latest. It moves
+  by at most a thirtieth of a decibel a sample, and over the same strikes a higher hush never takes
+  it higher. That the drone follows the setting, and nothing else does, is only tested.
+
 ## What's checked on every run
 
 The plan has enough blows to reach the mug, the strikes are in order and inside the file, and no
@@ -148,6 +176,12 @@ measure the sound, and no person has listened.
   about 6 dB, at a tempo near 600 while the thing is a fifth mug. It stands out over six extreme
   rhythms too, and the thinnest margin in a search of 4,000 contests with rhythms was 5.7 dB, for
   sixteen accents on the side at a tempo near 740.
+- **No hush drowns it.** The note stands out in all of those contests with a hush of 20 too, and in
+  generated runs of slams with any hush. In a search of 3,000 contests at 20, every strike kept a
+  margin of 2.5 dB or more, and its drone still came down by at least 3 dB.
+- **A hush moves only the drone.** Two contests' files at a hush of 20 match a plain mix that has
+  the real fader on just the hole. In the default contest at 20, the drone is 20 dB down
+  at both ends, and over 10 dB down across each part.
 - **Stubbornness fights back.** In generated contests and the tightest ones, each step of it makes
   the right drummer's phrases win back more ground, with a rhythm or without.
 - **Your rhythm is played as promised.** In generated contests, and the tightest ones from one note
@@ -155,8 +189,9 @@ measure the sound, and no person has listened.
   Triplets stay on their grid.
 - **The score is what you hear.** Its lines match the synthesizer's strikes, and the sound is the
   same with it and without.
-- **Without a rhythm, nothing has changed.** Five contests have the same bytes and commentary as
-  before there was a `--rhythm` (test/unchanged.sh).
+- **Without the new options, nothing has changed.** Five contests have the same bytes and commentary
+  as before there was a `--rhythm`, and two with rhythms and scores as before there was a `--hush`.
+  So do all seven with `--hush 0` (test/unchanged.sh).
 - **The settings are heard.** The pitch of the last clink gives the right mug for each stubbornness,
   and eight seeds give eight files.
 - **The rest:** the drummers alternate on the beat, each in their own ear and each topping the
