@@ -199,5 +199,5 @@ measure the sound, and no person has listened.
   is refused; and the file has the right length.
 
 test/listen.py measures files from the built program. slow/longest.sh writes the longest contest,
-without a rhythm and then with the busiest one and a score. Each takes five or six minutes, and the
-second takes 270 MB.
+without a rhythm and then with the busiest one, a score and a hush of 20. The two take about twelve
+minutes together, and the second takes 260 MB.
