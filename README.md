@@ -113,21 +113,23 @@ The contest:
   That a dent is more than a token is only tested.
 - The roll is all the right drummer's. It starts above 70%, and ends exactly halfway back to the
   start. The left drummer slams the last blow.
-- Embellishing a phrase keeps all its notes, softens only its slams, to accents, and adds more.
-  Hammering slams as many of its notes as were asked for and plays no others, and a roll keeps its
-  notes and leaves no gaps. That each turn does one of these to the turn before is only tested.
-- A drummer plays just the notes of a phrase, in order, each with its spot and force. Their timing
-  is only tested.
-
-Your rhythm, and the score:
-
-- Every traded phrase has all the notes of your bar that fit in it, on their steps and spots.
-  Reading the pattern's letters as notes is only tested.
-- Slamming your rhythm plays just its notes, all as slams. Decorating it gives them their written
-  forces, keeps the other notes of the phrase before, and adds only taps and ghosts. Which turns do
-  which, and so how often it comes back bare, is only tested.
 - A line of the score is made for each blow, once and in order. What the lines say, and that they
   reach the file, are only tested.
+
+The phrases, each taken alone:
+
+- A busier answer keeps all the notes of the phrase before, and adds more. Without a rhythm, it
+  softens only the slams, to accents. With one, it gives your notes their written forces, and adds
+  only taps and ghosts.
+- A slammed answer is all slams. It has just some of the notes of the phrase before, or with a
+  rhythm, just your notes.
+- A roll has a note wherever the phrase before did, on the same spot, and leaves no gaps.
+- Every traded phrase has all the notes of your bar that fit in it, on their steps and spots.
+  Reading the pattern's letters as notes is only tested.
+- A drummer plays just the notes of a phrase, in order, each with its spot and force.
+
+Putting the phrases together is only tested: that each answers the one before, how often your rhythm
+comes back bare, and that all their notes reach the contest, at the right times.
 
 The synthesizer:
 
@@ -139,20 +141,23 @@ The synthesizer:
 - A strike sets every resonance to the pitch and ring time that `tone` gives for its exact shape,
   and nothing changes them until the next strike. That it then rings at that pitch for that long,
   how loud it is, and that `tone` itself moves smoothly, are only tested.
-- The hole's oscillator goes round once in 450 samples, from the first to the last, whatever is
-  played. That its note comes through in the mix is only tested.
+- The hole's note repeats its cycle every 450 samples (98 Hz), from start to end, whatever is
+  played. That it's heard in the mix, and at that pitch, is only tested.
 - The sizes in the WAV header are right for the number of samples that it's given. That the file
   then holds those samples is only tested.
 
-The hush:
+The hush, which works by moving a fader on the drone, one step for each sample:
 
-- A fader is only ever given the hush that the command read, and the headroom that was measured for
-  the contest's strikes, with an entry on each strike's sample. With a hush of 0 none is applied.
-  That the measurements are right, and that the fader acts on each in time, are only tested.
-- The fader's setting is never above today's level, or more than the hush below it. It's down by the
-  whole hush until it's told of a strike, and from a quarter of a second after the latest. It moves
-  by at most a thirtieth of a decibel a sample, and over the same strikes a higher hush never takes
-  it higher. That the drone follows the setting, and nothing else does, is only tested.
+- The fader gets just the hush that you gave, and a measurement for each strike of how far the drone
+  can come down under it. With a hush of 0 the fader isn't used.
+- It's never set louder than with no hush, or further down than the hush.
+- It's down by the whole hush until it's told of a strike, and again a quarter of a second after the
+  latest, by its own clock.
+- A single step moves it by at most a thirtieth of a decibel, and never makes a higher hush the
+  louder one. That both hold all through a contest is only tested.
+
+The rest of the hush is only tested: that the measurements are right, that the fader keeps time with
+the strikes, and that the drone follows the fader and nothing else does.
 
 ## What's checked on every run
 
