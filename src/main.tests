@@ -1,5 +1,8 @@
 // These tests run the real main on a simulated machine.
-import server/scenarios { CommandResult, read_file, read_file_bytes, run_command, write_file }
+import server/scenarios {
+  CommandResult, read_file, read_file_bytes, run_command, set_disk_fault, start_command, wait,
+  write_file,
+}
 import ./listening { decibels, difference, left_ear, multiple_of, tapered }
 import ./plain
 import ./wav { frames_in }
@@ -271,5 +274,22 @@ test "a hush doesn't make room for a contest that's too short" with scenarios {
     outcome = run_command("--hush 3 -t 60 -l 29")
     expect outcome.exit_code == 2 and outcome.stdout == "" and outcome.stderr.contains("30")
     expect read_file("duel.wav") is none
+  })
+}
+
+fn write_old_files() {
+  write_file("i.wav", "old")
+  write_file("i.csv", "old")
+}
+
+test "a stop just as the sound is replaced still replaces the score" with scenarios {
+  with_tool(() => {
+    write_old_files()
+    set_disk_fault(:slow(100ms))
+    process = start_command("-l 20 -o i.wav --score i.csv")
+    while read_file_bytes("i.wav")?.size != 3_528_044 { wait(50ms) }
+    process.signal(:int)
+    expect process.wait_for_exit(2s) == 130
+    expect read_file("i.csv") == score_of(contest.compose(132.0, 20, 5, 1))
   })
 }
