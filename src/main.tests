@@ -3,6 +3,7 @@ import server/scenarios {
   CommandResult, read_file, read_file_bytes, run_command, set_disk_fault, start_command, wait,
   write_file,
 }
+import unix { SignalKind }
 import ./listening { decibels, difference, left_ear, multiple_of, tapered }
 import ./plain
 import ./wav { frames_in }
@@ -291,5 +292,31 @@ test "a stop just as the sound is replaced still replaces the score" with scenar
     process.signal(:int)
     expect process.wait_for_exit(2s) == 130
     expect read_file("i.csv") == score_of(contest.compose(132.0, 20, 5, 1))
+  })
+}
+
+// Only the four syncs take any time here, so these stops come before and after each file's rename.
+test "a stop at any step of saving leaves both files old or both new" with scenarios {
+  set_time_limit(120s)
+  signal: SignalKind = each(:int, :term, :hup)
+  delay = each(100ms, 400ms, 700ms, 1000ms)
+  new_sound = file_of(132.0, 20, 5, 1)
+  new_score = score_of(contest.compose(132.0, 20, 5, 1))
+  with_tool(() => {
+    write_old_files()
+    set_disk_fault(:slow(300ms))
+    process = start_command("-l 20 -o i.wav --score i.csv")
+    wait(delay)
+
+    // An impatient user keeps trying.
+    for _ in 0..8 {
+      process.signal(signal)
+      if process.wait_for_exit(250ms) is not none { break }
+    }
+
+    expect process.exit_code() == Int(signal.exit_code())
+    are_old = read_file("i.csv") == "old" and read_file_bytes("i.wav") == copy "old".bytes
+    are_new = read_file("i.csv") == new_score and read_file_bytes("i.wav") == new_sound
+    expect are_old or are_new
   })
 }

@@ -3,6 +3,7 @@
 import contextlib
 import os
 import pathlib
+import random
 import signal
 import subprocess
 import tempfile
@@ -21,12 +22,12 @@ def wait_until(condition):
 
 
 @contextlib.contextmanager
-def running(arguments, files):
-    """Starts the program in a new folder that has these files."""
+def running(arguments, files, ignored=()):
+    """Starts the program in a new folder that has these files. Nobody reads what it prints."""
 
     def set_signals():
         for stop in STOPS:
-            signal.signal(stop, signal.SIG_DFL)
+            signal.signal(stop, signal.SIG_IGN if stop in ignored else signal.SIG_DFL)
 
     with tempfile.TemporaryDirectory(dir=".") as name:
         folder = pathlib.Path(name)
@@ -66,5 +67,63 @@ def test_a_stop_while_the_longest_hush_is_measured():
         assert contents(folder) == {}, os.listdir(folder)
 
 
+def finished_run(arguments):
+    """Returns the files that a run leaves if it isn't stopped, and how long it takes."""
+    start = time.monotonic()
+    with running(arguments, OLD) as (process, folder):
+        assert process.wait() == 0
+        return contents(folder), time.monotonic() - start
+
+
+def test_a_stop_at_any_moment_with_any_outputs():
+    contest = "-t 1000 -l 40 --hush 3"  # Its score is longer than a pipe holds.
+    new, duration = finished_run(f"{contest} -o i.wav --score i.csv")
+    os.mkfifo("unopened")
+    os.mkfifo("paused")
+    reader = os.open("paused", os.O_RDONLY | os.O_NONBLOCK)
+    streams = ["-", "../unopened", "../paused"]
+    choices = ["-o i.wav", "-o -", "-o i.wav --score i.csv", "-o - --score ../paused"]
+    choices += [f"-o i.wav --score {stream}" for stream in streams]
+    choices += [f"-o {stream} --score i.csv" for stream in streams]
+
+    draw = random.Random(1)
+    for outputs in choices:
+        all_new = {name: new[name] if name in outputs else OLD[name] for name in OLD}
+
+        # In the first half of the run, in the second, and once it has ended or is held up.
+        for half, stop in enumerate(draw.sample(STOPS, 3)):
+            with running(f"{contest} {outputs}", OLD) as (process, folder):
+                time.sleep(duration * (half + draw.random()) / 2)
+                process.send_signal(stop)
+                outcome = (process.wait(timeout=2), contents(folder))
+                allowed = [(-stop, OLD), (-stop, all_new), (0, all_new)]
+                assert outcome in allowed, (outputs, stop, process.returncode, os.listdir(folder))
+    os.close(reader)
+
+
+def test_a_stop_early_in_the_longest_contests():
+    for settings in ["-t 1", "-t 1 --hush 20", "-t 1000", "-t 1000 --hush 20"]:
+        for stop, delay in zip(STOPS, [0.1, 0.3, 1]):
+            with running(f"-l 24347 {settings} -o i.wav --score i.csv", OLD) as (process, folder):
+                time.sleep(delay)
+                expect_to_end_by(stop, process)
+                assert contents(folder) == OLD, os.listdir(folder)
+
+
+def test_an_ignored_signal_is_no_stop():
+    """As a hangup is under nohup, and Ctrl-C is after a script's &."""
+    arguments = "-l 20 -o i.wav --score i.csv"
+    new, _ = finished_run(arguments)
+    for stop in STOPS:
+        with running(arguments, OLD, ignored=[stop]) as (process, folder):
+            while process.poll() is None:
+                process.send_signal(stop)
+                time.sleep(0.01)
+            assert (process.returncode, contents(folder)) == (0, new), stop
+
+
+test_a_stop_at_any_moment_with_any_outputs()
+test_a_stop_early_in_the_longest_contests()
 test_a_stop_while_the_sound_is_written()
 test_a_stop_while_the_longest_hush_is_measured()
+test_an_ignored_signal_is_no_stop()
