@@ -23,15 +23,19 @@ const probes: List<List<(F64, F64)>> = List.filled_by(harmonic_levels.size, inde
   })
 })
 
-// Plays the strikes with no hush, keeping only the sound in which the next one is fresh.
-pub fn allowances(strikes: [Strike]) -> List<Allowance> {
+// Plays the strikes with no hush, keeping only the sound in which the next one is fresh. It calls
+// `check` as it goes, which can fail to end the work.
+pub fn allowances<E>(strikes: [Strike], check: fn() fails E) -> List<Allowance> {
   // Each strike has one, on its own frame.
-  claim result.map(allowance => allowance.frame) == strikes.map(strike => strike.frame)
+  claim if succeeds {
+    result.map(allowance => allowance.frame) == strikes.map(strike => strike.frame)
+  }
 
   var instrument = Instrument(), fresh = Tracks {}, found = List<Allowance>()
   for strike in strikes {
     end = strike.frame + fresh_frames
     while instrument.now < end {
+      check()
       more = instrument.play(strikes, min(fresh_frames, end - instrument.now))
       slide(edit fresh.note, more.note)
       slide(edit fresh.rest, more.rest)

@@ -33,7 +33,7 @@ test "each strike is judged by its own first tenth of a second, in its nearer ea
   strikes = recording.strikes_of(contest.compose(each(132.0, 1000.0), 20, 5, 1))
   note = plain.hole_alone(strikes, 20 * 44_100)
   rest = plain.body_in_room(strikes, 20 * 44_100)
-  expect allowances(strikes) == strikes.map(struck => {
+  expect allowances(strikes, () => {}) == strikes.map(struck => {
     ear = if struck.pan < 0.0 { listening.left_ear } else { listening.right_ear }
     Allowance {
       frame: struck.frame,

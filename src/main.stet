@@ -8,6 +8,7 @@ import ./output
 import ./recording
 import ./rhythm
 import ./score
+import ./stop { Stopped }
 
 // Writes a drumming duel, Doughnut Versus Mug, as a WAV file.
 data Options {
@@ -52,14 +53,14 @@ claim before contest.compose(tempo, seconds, stubbornness, seed, bar) {
 }
 
 // What's recorded is all of that contest.
-claim before recording.write(strikes, frame_count, _, _) {
+claim before recording.write(strikes, frame_count, _, _, _) {
   any contest.compose(_, _, _, _, _) returned duel {
     identical(strikes, recording.strikes_of(duel)) and frame_count == duel.frame_count
   }
 }
 
 // The hush is the one that was given.
-claim before recording.write(_, _, hush, _) {
+claim before recording.write(_, _, hush, _, _) {
   any cli.read<Options>(_, _, _, _, _) returned options { hush == options.hush }
 }
 
@@ -93,16 +94,20 @@ fn main() -> u8 {
         return io.report(2, "duel: --score can't go to the same place as the sound")
       }
 
-      // With one save inside the other, a bad name for either leaves both files as they were.
-      output.save(score_file.path(), add_lines => {
-        output.save(destination, add => record(duel, options.hush, add))
-        score.write(duel, add_lines)
-      })
+      output.save_both(
+        destination,
+        score_file.path(),
+        (check, add) => record(duel, options.hush, check, add),
+        add => score.write(duel, add),
+      )
     } else {
-      io.save_or_print(destination, add => record(duel, options.hush, add))
+      output.save_sound(destination, (check, add) => record(duel, options.hush, check, add))
     }
   } catch e {
-    return io.report(1, "duel: {e}")
+    return match e {
+      Stopped(stopped) => stopped.end_program()
+      io.Error(trouble) => io.report(1, "duel: {trouble}")
+    }
   }
 
   // Standard output may be carrying the sound or the score.
@@ -110,6 +115,6 @@ fn main() -> u8 {
   0
 }
 
-fn record(duel: Contest, hush: Decibels, add: fn([u8]) fails io.Error) {
-  recording.write(recording.strikes_of(duel), duel.frame_count, hush, add)
+fn record(duel: Contest, hush: Decibels, check: fn() fails Stopped, add: fn([u8]) fails io.Error) {
+  recording.write(recording.strikes_of(duel), duel.frame_count, hush, check, add)
 }

@@ -3,6 +3,7 @@ import server/scenarios {
   CommandResult, read_file, read_file_bytes, run_command, set_disk_fault, start_command, wait,
   write_file,
 }
+import sim
 import unix { SignalKind }
 import ./listening { decibels, difference, left_ear, multiple_of, tapered }
 import ./plain
@@ -49,7 +50,13 @@ test "a file that can't be written is reported" with scenarios {
 fn file_of(tempo: Tempo, seconds: Seconds, stubbornness: Stubbornness, seed: Int) -> List<u8> {
   duel = contest.compose(tempo, seconds, stubbornness, seed)
   var bytes = List<u8>()
-  recording.write(recording.strikes_of(duel), duel.frame_count, 0, piece => bytes.extend(piece))
+  recording.write(
+    recording.strikes_of(duel),
+    duel.frame_count,
+    0,
+    () => {},
+    piece => bytes.extend(piece),
+  )
   bytes
 }
 
@@ -298,6 +305,7 @@ test "a stop just as the sound is replaced still replaces the score" with scenar
 // Only the four syncs take any time here, so these stops come before and after each file's rename.
 test "a stop at any step of saving leaves both files old or both new" with scenarios {
   set_time_limit(120s)
+  sim.set_max_delay(0ms)
   signal: SignalKind = each(:int, :term, :hup)
   delay = each(100ms, 400ms, 700ms, 1000ms)
   new_sound = file_of(132.0, 20, 5, 1)

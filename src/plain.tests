@@ -34,7 +34,10 @@ pub fn hole_alone(strikes: [Strike], frame_count: Int) -> List<Frame> {
 
 pub fn hushed_hole(strikes: [Strike], frame_count: Int, hush: Decibels) -> List<Frame> {
   var frames = hole_alone(strikes, frame_count), fader = Fader(hush)
-  if hush > 0 { fader.turn_down(edit frames, headroom.allowances(strikes)) }
+  if hush > 0 {
+    fader.turn_down(edit frames, headroom.allowances(strikes, () => {}))
+  }
+
   frames
 }
 

@@ -37,15 +37,22 @@ pub fn strikes_of(contest: Contest) -> List<Strike> {
 }
 
 // The strikes are played twice, first just to find their peak. That way nothing clips or has to be
-// squashed, and hours of sound needn't be kept in memory.
-pub fn write<E>(strikes: [Strike], frame_count: FrameCount, hush: Decibels, add: fn([u8]) fails E) {
+// squashed, and hours of sound needn't be kept in memory. Minutes can pass with nothing to add,
+// so `check` is called all the way through, and can fail to end the work.
+pub fn write<E>(
+  strikes: [Strike],
+  frame_count: FrameCount,
+  hush: Decibels,
+  check: fn() fails E,
+  add: fn([u8]) fails E,
+) {
   claim before perform(played, length, depth, _, _) {
     identical(played, strikes) and length == frame_count and depth == hush
   }
 
   // A hush always goes with the headroom that was measured for these very strikes.
   claim before perform(_, _, _, allowed, _) {
-    hush == 0 or any headroom.allowances(measured) returned found {
+    hush == 0 or any headroom.allowances(measured, _) returned found {
       identical(measured, strikes) and allowed == found
     }
   }
@@ -53,20 +60,18 @@ pub fn write<E>(strikes: [Strike], frame_count: FrameCount, hush: Decibels, add:
   add(wav.header(frame_count))
 
   // Measuring takes one more playing, which only a hush needs.
-  allowances: List<Allowance> = if hush == 0 { [] } else { headroom.allowances(strikes) }
+  allowances: List<Allowance> = if hush == 0 { [] } else { headroom.allowances(strikes, check) }
 
   var peak = 0.0
   perform(strikes, frame_count, hush, allowances, frames => {
+    check()
     for frame in frames { peak = max(peak, frame.peak()) }
   })
 
-  perform(
-    strikes,
-    frame_count,
-    hush,
-    allowances,
-    frames => add(wav.encode(frames, peak_level / peak)),
-  )
+  perform(strikes, frame_count, hush, allowances, frames => {
+    check()
+    add(wav.encode(frames, peak_level / peak))
+  })
 }
 
 fn perform<E>(

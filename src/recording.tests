@@ -3,7 +3,7 @@ import ./plain
 
 fn recorded(strikes: [Strike], frame_count: FrameCount, hush: Decibels = 0) -> List<u8> {
   var bytes = List<u8>()
-  write(strikes, frame_count, hush, piece => bytes.extend(piece))
+  write(strikes, frame_count, hush, () => {}, piece => bytes.extend(piece))
   bytes
 }
 
