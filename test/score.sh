@@ -34,7 +34,9 @@ exits_with 1 --score lost.csv --out - > /dev/full
 { exits_with 1 --score lost.csv --out - && touch failed; } | head -c 1 > /dev/null
 rm failed
 test -z "$(ls -A | grep lost)"
-exits_with 1 --score - --out kept.wav > /dev/full
+exits_with 1 --score - --out kept.wav > /dev/full 2> message
+grep -q 'the sound was saved.*the disk is full' message
+test "$(wc -c < kept.wav)" -eq 3528044
 cmp kept.wav duel.wav
 
 # This score is longer than a pipe holds.
