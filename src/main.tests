@@ -328,3 +328,17 @@ test "a stop at any step of saving leaves both files old or both new" with scena
     expect are_old or are_new
   })
 }
+
+// A save syncs its file and then its folder, so the first two syncs are the sound's.
+test "only a failure after the sound is saved says that the sound was saved" with scenarios {
+  good_syncs = each(0..4)
+  new_sound = file_of(132.0, 20, 5, 1)
+  with_tool(() => {
+    write_old_files()
+    set_disk_fault(:error_after(good_syncs))
+    outcome = run_command("-l 20 -o i.wav --score i.csv")
+    expect outcome.exit_code == 1
+    expect outcome.stderr.contains("the sound was saved") == (good_syncs >= 2)
+    if good_syncs >= 2 { expect read_file_bytes("i.wav") == new_sound }
+  })
+}

@@ -30,7 +30,8 @@ cmp other.wav duel.wav
 cmp other.csv score.csv
 
 # If the sound is lost there's no score, and if the score is lost the sound is whole.
-exits_with 1 --score lost.csv --out - > /dev/full
+exits_with 1 --score lost.csv --out - > /dev/full 2> message
+if grep -q saved message; then exit 1; fi
 { exits_with 1 --score lost.csv --out - && touch failed; } | head -c 1 > /dev/null
 rm failed
 test -z "$(ls -A | grep lost)"
@@ -40,7 +41,9 @@ test "$(wc -c < kept.wav)" -eq 3528044
 cmp kept.wav duel.wav
 
 # This score is longer than a pipe holds.
-{ "$PROGRAM" -t 1000 -l 60 --score - --out long.wav || echo $? > status; } | head -c 1 > /dev/null
+{ "$PROGRAM" -t 1000 -l 60 --score - --out long.wav 2> message || echo $? > status; } |
+  head -c 1 > /dev/null
+grep -q 'the sound was saved.*closed' message
 test "$(cat status)" -eq 1
 test "$(wc -c < long.wav)" -eq $((44 + 60 * 44100 * 4))
 
