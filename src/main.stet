@@ -106,6 +106,8 @@ fn main() -> u8 {
   } catch e {
     return match e {
       Stopped(stopped) => stopped.end_program()
+      output.ScoreLost(lost) =>
+        io.report(1, "duel: the sound was saved, but the score failed: {lost.cause}")
       io.Error(trouble) => io.report(1, "duel: {trouble}")
     }
   }

@@ -34,24 +34,35 @@ pub fn save_both(
   record: fn(fn() fails Stopped, fn([u8]) fails io.Error) fails io.Error | Stopped,
   list_blows: fn(fn([u8]) fails io.Error) fails io.Error,
 ) {
-  if not is_file(score) {
-    save(score, add_lines => {
-      hold_stops_if_file(sound, check => save(sound, add => record(check, add)))
-      list_blows(add_lines)
-    })
-  } else if is_file(sound) {
-    // Only the recording checks for a stop, so once the sound is replaced the score is too.
-    stop.hold(check => save(score, add_lines => {
-      save(sound, add => record(check, add))
-      list_blows(add_lines)
-    }))
-  } else {
-    // The sound's reader may pause, so the score's file can't be left open meanwhile.
-    save(score, _ => fail OnlyTrying {}) catch OnlyTrying(_) {}
-    save(sound, add => record(() => {}, add))
-    stop.hold(_ => save(score, list_blows))
+  var is_sound_saved = false
+  {
+    if not is_file(score) {
+      save(score, add_lines => {
+        hold_stops_if_file(sound, check => save(sound, add => record(check, add)))
+        is_sound_saved = true
+        list_blows(add_lines)
+      })
+    } else if is_file(sound) {
+      // Only the recording checks for a stop, so once the sound is replaced the score is too.
+      stop.hold(check => save(score, add_lines => {
+        save(sound, add => record(check, add))
+        is_sound_saved = true
+        list_blows(add_lines)
+      }))
+    } else {
+      // The sound's reader may pause, so the score's file can't be left open meanwhile.
+      save(score, _ => fail OnlyTrying {}) catch OnlyTrying(_) {}
+      save(sound, add => record(() => {}, add))
+      is_sound_saved = true
+      stop.hold(_ => save(score, list_blows))
+    }
+  } catch io.Error(cause) {
+    if is_sound_saved { fail ScoreLost { cause } }
+    fail cause
   }
 }
+
+pub data ScoreLost { cause: io.Error }
 
 type OnlyTrying {}
 
