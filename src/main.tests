@@ -342,3 +342,13 @@ test "only a failure after the sound is saved says that the sound was saved" wit
     if good_syncs >= 2 { expect read_file_bytes("i.wav") == new_sound }
   })
 }
+
+test "the help says that - is standard output, and never mentions input" with scenarios {
+  arguments = each("--help", "-h")
+  with_tool(() => {
+    outcome = run_command(arguments)
+    expect outcome.exit_code == 0 and outcome.stderr == ""
+    expect outcome.stdout.count("(- for standard output)") == 2
+    expect not outcome.stdout.contains("input")
+  })
+}
