@@ -73,7 +73,17 @@ fn main() -> u8 {
   // So the score and the sound are of the same one.
   claim contest.compose.calls.size <= 1
 
-  options = cli.read<Options>("duel") catch e { return cli.report(e) }
+  options = cli.read<Options>("duel", prints_help: false) catch e {
+    if e.reason is not :help { return cli.report(e) }
+
+    // cli words every FileOrDash this way, but ours are only written to.
+    for line in e.help {
+      Console.print("{line}".replace("standard input or output", "standard output"))
+    }
+
+    return 0
+  }
+
   bar = options.rhythm.map(pattern => rhythm.parse(pattern)) catch e {
     return io.report(2, "duel: --rhythm {e}")
   }
