@@ -45,7 +45,8 @@ The owner has settled these.
 ### The contest
 - A phrase tops the last by playing all of it with more notes, or by picking out some of its notes
   and slamming them harder than any were played. The second way starts a new motif, at least every
-  seventh turn. Without a rhythm, the answer to it eases the slams to accents.
+  seventh turn. Without a rhythm, the roll isn't counted, though the score numbers it as a turn, and
+  the answer to a new motif eases the slams to accents.
 - Phrases last four beats before the roll, and two after it. The left drummer plays the first and
   the last, and adds a closing slam.
 - There's one roll, however long the contest. It lasts 6 to 9 beats.

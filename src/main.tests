@@ -352,3 +352,13 @@ test "the help says that - is standard output, and never mentions input" with sc
     expect not outcome.stdout.contains("input")
   })
 }
+
+test "without a rhythm, the roll can make it eight turns from motif to motif" with scenarios {
+  with_tool(() => {
+    (lines, _) = scored("-l 30", "369")
+    roll = lines.filter(line => line.contains(",roll,"))
+    expect roll.size > 0 and roll == lines.filter(line => line.contains(",8,"))
+    motif = lines.filter(line => line.contains(",9,"))
+    expect motif.size > 0 and motif.all(line => line.ends_with(",slam"))
+  })
+}
