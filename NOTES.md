@@ -35,6 +35,12 @@ The owner has settled these.
   first tenth of a second. The note has to be at least a tenth as loud as the rest of the sound, and
   for some 40 ms one of its harmonics has to be louder than all else at that pitch. The instant of
   impact may cover it.
+- "In their own ear" is about each blow's own sound. What still rings from earlier blows may be
+  louder in the other ear.
+- "Every blow is heard" means that every blow is sounded, at its time and force. Louder ones may
+  cover it.
+- The hole's note being heard outranks the hush, even though a deep hush then rises and falls with
+  the strikes.
 - A phrase needn't be louder to top the last. More notes will do, so the answer to a slammed motif
   can be quieter. And that motif copies only some of the notes before it.
 - "Small steps" limits each blow, and not how fast they come. In the shortest contests one phrase
@@ -74,9 +80,9 @@ The owner has settled these.
   measured against the thuds and clinks, since the whole file is scaled to keep its peak.
 - Before the first blow, and from a quarter of a second after the latest strike, the drone is down
   by the whole hush.
-- Rule 3 outranks the hush. For each strike's first tenth of a second, the drone comes down only by
-  as many whole decibels as leave its note heard with 3 dB to spare. Where strikes overlap, the one
-  that needs the most of it decides.
+- For each strike's first tenth of a second, the drone comes down only by as many whole decibels as
+  leave its note heard with 3 dB to spare. Where strikes overlap, the one that needs the most of it
+  decides.
 - The drone never comes back up ahead of a strike. It takes up to 14 ms to rise, and 140 ms to sink,
   and both ears get the same hush.
 - A higher number never makes it louder anywhere.

@@ -67,6 +67,10 @@ quarter of a second has passed since the latest strike. Under the drumming and t
 down as far as it can while the note is still heard in every strike. In the default contest that's
 at least 5 dB and typically 11 or 12, so higher numbers mostly deepen the rests.
 
+**A deep hush isn't even.** Hearing the note outranks the hush, so the drone rises with each strike
+and falls again after it, most plainly in a slow or sparse contest. For a steadier drone, use a
+smaller number.
+
 The thuds, the clinks, their echoes, the score and the commentary stay the same. The file still
 peaks 1 dB under full scale, so with less drone in it the rest can come out a few decibels louder.
 A hush takes about 70% longer to write.

@@ -1,5 +1,7 @@
 # Reviews
 
+The owner has since settled all six questions below, and NOTES.md has the rules.
+
 ## 2027-01-06, after `--hush` (53e0342)
 
 **No bug found.**

@@ -362,3 +362,12 @@ test "without a rhythm, the roll can make it eight turns from motif to motif" wi
     expect motif.size > 0 and motif.all(line => line.ends_with(",slam"))
   })
 }
+
+test "the answer under the roll's ring is still the left drummer's" with scenarios {
+  with_tool(() => {
+    _ = scored("-t 94.4 -l 29 -s 7 --seed 956360 --rhythm 'S... .... .... ....'", "452")
+    text = read_file("score.csv") else panic("there's no score")
+    expect text.lines().filter(line => line.contains(",7,"))
+      == ["17.025,comeback,7,left,side,slam,43.000"]
+  })
+}
