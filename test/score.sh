@@ -57,3 +57,21 @@ exits_with 0 --hush 12 --score hushed.csv --out hushed.wav
 cmp hushed.csv score.csv
 if cmp -s hushed.wav duel.wav; then exit 1; fi
 "$PROGRAM" --length 20 --hush 12 --out - | cmp - hushed.wav
+
+# A bad name for either leaves the old files, a good run replaces both, and none leaves any more.
+mkdir pair
+cd pair
+printf old | tee i.wav > i.csv
+for outputs in "i.wav --score nope/i.csv" "nope/i.wav --score i.csv" "- --score nope/i.csv"; do
+  { exits_with 1 -o $outputs 2> ../message && touch ../failed; } | cmp - /dev/null
+  rm ../failed
+  grep -q nope ../message
+  if grep -q saved ../message; then exit 1; fi
+  test "$(cat i.wav i.csv)" = oldold
+  test "$(ls -A | wc -l)" -eq 2
+done
+exits_with 0 -o i.wav --score i.csv 2> ../message
+grep -q 368 ../message
+cmp i.wav ../duel.wav
+test "$(wc -l < i.csv)" -eq $((1 + 368))
+test "$(ls -A | wc -l)" -eq 2
