@@ -21,6 +21,10 @@ These hold with any rhythm or none, and with any hush.
     `--rhythm`.
 11. `--hush` changes the drone's level, and nothing else about the duel.
 12. Without `--hush`, or with 0, every file is byte for byte as it was before `--hush`.
+13. A run that I stop leaves no unfinished file, and never a sound and a score from different
+    contests.
+14. Being ready for a stop changes no byte of a finished run's sound, score or commentary, and makes
+    it no slower.
 
 ## Other rules
 
@@ -92,7 +96,16 @@ The owner has settled these.
 - The commentary goes to standard error.
 - The score and the sound can't go to the same place, however it's spelled or linked to.
 - If the score's file can't be opened, or the sound can't be written, neither file is replaced. If
-  the score fails later, the new sound stays, whole.
+  the score fails later, the new sound stays, whole, and the message says that it was saved. It says
+  that of a sound that went to `-` too.
 - With a score, it's a failure to write if the reader of `-` leaves early, so the exit is 1.
-- A run that's interrupted leaves the old file as it was, and a hidden unfinished one beside it,
-  which the next run to that name removes.
+
+### Stopping
+- A stop is Ctrl-C, a plain `kill` or a hangup. The run ends by that signal within two seconds, at
+  any stage, and even if a reader has paused. It prints nothing about the stop.
+- Until the sound is complete, a stop leaves the old files. After that, it leaves the new ones.
+- Rule 13 outranks the two seconds, so a slow disk can make a stop take longer. A second Ctrl-C is
+  just another stop, and not a forced kill.
+- A signal that the run was started to ignore is no stop, such as a hangup under `nohup`, or Ctrl-C
+  after a script's `&`.
+- The score comes after the sound, so a stop while it's going down a pipe leaves the new sound.

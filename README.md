@@ -34,6 +34,19 @@ For a quick, close fight:
 | `--score` | none | A file to list the blows in, or `-` for standard output. See below. |
 
 It exits with 2 for a bad option, and with 1 if it can't write a file. No file is left half written.
+If the score fails after the sound was saved, the new sound stays, and the message says so.
+
+### Stopping a run
+
+Ctrl-C, a plain `kill` or a hangup ends a run within two seconds, unless the disk is very slow. The
+run removes its unfinished files and leaves the old ones as they were. If the sound was already
+complete, it saves that and the score's file instead, so the two are both old or both new. Under
+`nohup` it carries on through a hangup. What has gone to `-` or a pipe can't be taken back, and is
+just cut short.
+
+A forced kill (`kill -9`, or another signal such as Ctrl-\\) or a power cut may still leave a new
+sound beside an old score, or hidden files named `.NAME.….saving~`, of up to 4 GB. You can delete
+those, and the next run to the same names does.
 
 ### Your own rhythm
 
@@ -100,8 +113,8 @@ than the sound does. It's CSV, with a line for each blow, and none for the teasp
 the dents, and `contest` puts those together as a list of blows. `tone` says how each shape rings,
 and `instrument` plays the blows and the `teaspoon` on the `body`, in the `room`, over the `hole`.
 For a hush, `headroom` measures how much of the hole's note each strike can spare, and the `fader`
-turns it down. `recording` makes the `wav`, `score` lists the blows, and `output` keeps the two
-files apart.
+turns it down. `recording` makes the `wav`, `score` lists the blows, and `output` saves the two,
+while `stop` holds back Ctrl-C and the like.
 
 ## What's proved
 
@@ -201,6 +214,9 @@ measure the sound, and no person has listened.
 - **Without the new options, nothing has changed.** Five contests have the same bytes and commentary
   as before there was a `--rhythm`, and two with rhythms and scores as before there was a `--hush`.
   So do all seven with `--hush 0` (test/unchanged.sh).
+- **A stop leaves no mess.** test/stop.py sends each of the three signals at drawn moments, with the
+  sound and the score going to files and to pipes that nobody reads. On a simulated disk, repeated
+  stops at each step of saving leave both files old or both new.
 - **The settings are heard.** The pitch of the last clink gives the right mug for each stubbornness,
   and eight seeds give eight files.
 - **The rest:** the drummers alternate on the beat, each in their own ear and each topping the
@@ -209,4 +225,5 @@ measure the sound, and no person has listened.
 
 test/listen.py measures files from the built program. slow/longest.sh writes the longest contest,
 without a rhythm and then with the busiest one, a score and a hush of 20. The two take about twelve
-minutes together, and the second takes 260 MB.
+minutes together, and the second takes 260 MB. slow/stop_longest.sh stops the longest contest just
+as it replaces an old file of 4 GB, and that stop takes about a second.
