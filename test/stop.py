@@ -76,7 +76,7 @@ def finished_run(arguments):
 
 
 def test_a_stop_at_any_moment_with_any_outputs():
-    contest = "-t 1000 -l 40 --hush 3"  # Its score is longer than a pipe holds.
+    contest = "-t 1000 -l 40 --hush 3"
     new, duration = finished_run(f"{contest} -o i.wav --score i.csv")
     os.mkfifo("unopened")
     os.mkfifo("paused")
@@ -101,6 +101,19 @@ def test_a_stop_at_any_moment_with_any_outputs():
     os.close(reader)
 
 
+def test_a_stop_once_a_paused_reader_holds_the_run_up():
+    # The program grows its pipe to 128 KB, and this score is longer than that.
+    for outputs, sound_size in [("-o - --score i.csv", 3), ("-o i.wav --score -", 10_584_044)]:
+        for stop in STOPS:
+            with running(f"-t 1000 -l 60 {outputs}", OLD) as (process, folder):
+                process.stdout.read(100)
+                time.sleep(0.2)
+                assert process.poll() is None, outputs
+                expect_to_end_by(stop, process)
+                sizes = {name: len(data) for name, data in contents(folder).items()}
+                assert sizes == {"i.wav": sound_size, "i.csv": 3}, (outputs, sizes)
+
+
 def test_a_stop_early_in_the_longest_contests():
     for settings in ["-t 1", "-t 1 --hush 20", "-t 1000", "-t 1000 --hush 20"]:
         for stop, delay in zip(STOPS, [0.1, 0.3, 1]):
@@ -123,6 +136,7 @@ def test_an_ignored_signal_is_no_stop():
 
 
 test_a_stop_at_any_moment_with_any_outputs()
+test_a_stop_once_a_paused_reader_holds_the_run_up()
 test_a_stop_early_in_the_longest_contests()
 test_a_stop_while_the_sound_is_written()
 test_a_stop_while_the_longest_hush_is_measured()
