@@ -61,6 +61,12 @@ pub data Form {
 
 pub data TooShort { shortest: Int }
 
+pub TooShort is Shown {
+  fn text(self) -> LogLine {
+    "at this tempo, --length must be at least {@shortest} seconds, to fit the blows in"
+  }
+}
+
 pub fn shortest_seconds(tempo: Tempo, rhythm: Rhythm? = none) -> Int {
   var seconds = min_seconds
   while beats_in(seconds, tempo) < min_beats(rhythm) { seconds += 1 }

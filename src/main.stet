@@ -4,7 +4,7 @@ import ./commentary
 import ./contest { Contest, Stubbornness }
 import ./fader { Decibels }
 import ./form { Seconds, Tempo }
-import ./output
+import ./output { Output, Place }
 import ./recording
 import ./rhythm
 import ./score
@@ -73,60 +73,40 @@ fn main() -> u8 {
   // So the score and the sound are of the same one.
   claim contest.compose.calls.size <= 1
 
-  options = cli.read<Options>("duel", prints_help: false) catch e {
-    if e.reason is not :help { return cli.report(e) }
-
-    // cli words every FileOrDash this way, but ours are only written to.
-    for line in e.help {
-      Console.print("{line}".replace("standard input or output", "standard output"))
-    }
-
-    return 0
-  }
-
-  bar = options.rhythm.map(pattern => rhythm.parse(pattern)) catch e {
-    return io.report(2, "duel: --rhythm {e}")
-  }
-
-  duel = contest.compose(
-    options.tempo, options.length, options.stubbornness, options.seed, bar,
-  ) catch e {
-    return io.report(
-      2,
-      "duel: at this tempo, --length must be at least {e.shortest} seconds, to fit the blows in",
-    )
-  }
-
-  destination: Path? = if options.out is some(out) { out.path() } else { "duel.wav" }
+  options = cli.read<Options>("duel", prints_help: false) catch e { return report_usage(e) }
   {
-    if options.score is some(score_file) {
-      if output.is_same_place(score_file.path(), destination) {
-        return io.report(2, "duel: --score can't go to the same place as the sound")
-      }
-
-      output.save_both(
-        destination,
-        score_file.path(),
-        (check, add) => record(duel, options.hush, check, add),
-        add => score.write(duel, add),
-      )
-    } else {
-      output.save_sound(destination, (check, add) => record(duel, options.hush, check, add))
-    }
+    run(options) catch Stopped(stopped) { return stopped.end_program() }
   } catch e {
-    return match e {
-      Stopped(stopped) => stopped.end_program()
-      output.ScoreLost(lost) =>
-        io.report(1, "duel: the sound was saved, but the score failed: {lost.cause}")
-      io.Error(trouble) => io.report(1, "duel: {trouble}")
+    exit_code: u8 = match e {
+      io.Error(_) | output.ScoreLost(_) => 1
+      rhythm.BadPattern(_) | form.TooShort(_) | output.SamePlace(_) => 2
     }
+
+    return io.report(exit_code, "duel: {e}")
   }
 
-  // Standard output may be carrying the sound or the score.
-  io.print_error(commentary.describe(duel))
   0
 }
 
-fn record(duel: Contest, hush: Decibels, check: fn() fails Stopped, add: fn([u8]) fails io.Error) {
-  recording.write(recording.strikes_of(duel), duel.frame_count, hush, check, add)
+fn run(options: Options) {
+  bar = options.rhythm.map(pattern => rhythm.parse(pattern))
+  duel = contest.compose(options.tempo, options.length, options.stubbornness, options.seed, bar)
+  sound = Place { path: if options.out is some(out) { out.path() } else { "duel.wav" } }
+  score_place = options.score.map(given => Place { path: given.path() })
+  Output { duel, hush: options.hush, sound, score: score_place }.save()
+
+  // Standard output may be carrying the sound or the score.
+  io.print_error(commentary.describe(duel))
+}
+
+// Prints the help, or what's wrong with the command line, and returns the exit code.
+fn report_usage(problem: cli.Error) -> u8 {
+  if problem.reason is not :help { return cli.report(problem) }
+
+  // cli words every FileOrDash this way, but ours are only written to.
+  for line in problem.help {
+    Console.print("{line}".replace("standard input or output", "standard output"))
+  }
+
+  0
 }

@@ -17,11 +17,13 @@ pub type BadPattern = character(Char) | step_count(Int) | empty_first_half
 
 pub BadPattern is Shown {
   fn text(self) -> LogLine {
-    match self {
+    reason: LogLine = match self {
       :character(found) => "has the character {found.text()}, but a step is one of . b s r B S R"
       :step_count(count) => "needs 16 steps, or 12 for triplets, but has {count}"
       :empty_first_half => "has no note in its first half, which is what's played after the roll"
     }
+
+    "--rhythm {reason}"
   }
 }
 

@@ -1,5 +1,4 @@
 // A stop is Ctrl-C, a plain kill or a hangup. It ends the program at once, except inside `hold`.
-import io
 import sockets { Signals }
 import unix { SignalKind }
 
@@ -11,16 +10,23 @@ pub fn Stopped.end_program(self) -> u8 {
   @signal.exit_code()
 }
 
+// Fails once a stop has come.
+pub type Check = fn() fails Stopped
+
 // Runs work that mustn't be cut off, and then fails if a stop came meanwhile. The work is handed a
-// check that fails once one has come, to call often wherever it can give up. It must never wait for
-// a reader, since no stop would end that wait.
+// check, to call often wherever it can give up. It must never wait for a reader, since no stop
+// would end that wait. A stop is missed if it comes in the instant after the last check here, since
+// the queue drops whatever is still in it.
 //
 // This isn't `sockets.until_signal`, where a second Ctrl-C kills the program as it tidies up.
-pub fn hold(work: fn(fn() fails Stopped) fails io.Error | Stopped) {
+pub fn hold<E>(work: fn(Check) fails E | Stopped) {
   sockets.receive_signals(heeded_signals(), signals => {
-    work(() => give_up_at(signals.next(wait: 0s))) catch io.Error(e) {
-      // The failure is reported first, and then the stop ends the program.
-      if signals.next(wait: 0s) is some(signal) { Signals.exit_with_signal(signal) }
+    work(() => give_up_at(signals.next(wait: 0s))) catch e {
+      // Any other failure is reported first, and then the stop ends the program.
+      if e is not Stopped(_) and signals.next(wait: 0s) is some(signal) {
+        Signals.exit_with_signal(signal)
+      }
+
       fail e
     }
 
