@@ -59,10 +59,10 @@ fn Output.save_with_streamed_score(self, place: Place) {
   @write_score_after(place, () => @save_sound())
 }
 
-// A stop leaves the old score until all of the sound has gone out, and the new one once that's
-// begun. The sound's reader may pause, so the score's file can't be left open meanwhile.
+// A stop leaves the old score until all of the sound has gone out, and the new one after that. The
+// sound's reader may pause, so the score's file can't be left open meanwhile.
 fn Output.save_with_streamed_sound(self, place: Place) {
-  @write_nothing(place)
+  stop.hold(_ => @write_nothing(place))
   @save_sound()
   stop.hold(_ => @write(place, add => score.write(@duel, add))) catch io.Error(cause) {
     fail ScoreLost { cause }
