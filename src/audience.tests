@@ -105,7 +105,7 @@ fn run_of_slams(shape: Shape, gap: Gap, motif: Motif) -> List<Strike> {
   })
 }
 
-// The rhythms that drown the note are too rare to find by drawing contests. So this plays harder
+// The phrases that drown the note are too rare to find by drawing contests. So this plays harder
 // than any drummer does, and still wants 3 dB to spare.
 test "the hole's note clears an unbroken run of slams, on any shape" (gap: Gap, motif: Motif) {
   set_time_limit(120s)

@@ -129,9 +129,9 @@ fn Drummers.trade(edit self, stage: Stage, turns: [Turn]) -> List<Stroke> {
   var strokes = List<Stroke>()
   for index, turn in turns {
     answer = if @rhythm is some(bar) {
-      @answer_with(bar.written(stage.beats_per_turn, @layout.slots_per_beat), turn)
+      @answer_with_rhythm(bar.written(stage.beats_per_turn, @layout.slots_per_beat), turn)
     } else {
-      @answer(turn, @layout.slots_in(stage))
+      @answer_freely(turn, @layout.slots_in(stage))
     }
 
     strokes.append(@play(if index % 2 == 0 { :left } else { :right }, answer))
@@ -140,31 +140,31 @@ fn Drummers.trade(edit self, stage: Stage, turns: [Turn]) -> List<Stroke> {
   strokes
 }
 
-fn Drummers.answer(edit self, turn: Turn, slot_count: Int) -> Phrase {
+fn Drummers.answer_freely(edit self, turn: Turn, slot_count: Int) -> Phrase {
   slots_per_beat = @layout.slots_per_beat
   if @last.is_empty() {
-    return phrase.opening(slot_count, slots_per_beat, turn.notes, edit @rng)
+    return phrase.open_freely(slot_count, slots_per_beat, turn.notes, edit @rng)
   }
 
   // The roll is longer than a turn, so it's the start of it that gets answered.
   call = @last[..slot_count]
   if turn.starts_rally {
-    phrase.hammer(call, slots_per_beat, turn.notes, edit @rng)
+    phrase.slam_freely(call, slots_per_beat, turn.notes, edit @rng)
   } else {
     // allow(slow-guard): counting the notes of one phrase costs little.
-    phrase.embellish(call, slots_per_beat, turn.notes, edit @rng)
+    phrase.embellish_freely(call, slots_per_beat, turn.notes, edit @rng)
   }
 }
 
-fn Drummers.answer_with(edit self, take written: Phrase, turn: Turn) -> Phrase {
+fn Drummers.answer_with_rhythm(edit self, take written: Phrase, turn: Turn) -> Phrase {
   claim phrase.repeats(result, old written)
   claim if (old @last).is_empty() { result == old written }
 
   if @last.is_empty() { return written }
-  if turn.starts_rally { return phrase.slam(written) }
+  if turn.starts_rally { return phrase.slam_with_rhythm(written) }
 
   // allow(slow-guard): counting the notes of one phrase costs little.
-  phrase.decorate(written, @last, @layout.slots_per_beat, turn.notes, edit @rng)
+  phrase.embellish_with_rhythm(written, @last, @layout.slots_per_beat, turn.notes, edit @rng)
 }
 
 fn Drummers.roll(edit self) -> List<Stroke> {

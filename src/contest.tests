@@ -19,7 +19,7 @@ fn phrases_of(contest: Contest) -> List<List<Stroke>> {
 
 // Whether `whole` has every stroke of `piece`, on the same spot and as long after its start. Times
 // are rounded to frames, so they can be a frame or two apart.
-fn has_rhythm(whole: [Stroke], piece: [Stroke]) -> Bool {
+fn has_all(whole: [Stroke], piece: [Stroke]) -> Bool {
   piece.all(wanted => whole.any(stroke => {
     lag = (stroke.frame - whole[0].frame) - (wanted.frame - piece[0].frame)
     lag.abs() <= 2 and stroke.note.spot == wanted.note.spot
@@ -27,9 +27,9 @@ fn has_rhythm(whole: [Stroke], piece: [Stroke]) -> Bool {
 }
 
 fn copies_and_tops(answer: [Stroke], call: [Stroke]) -> Bool {
-  is_busier = answer.size > call.size and has_rhythm(answer, call)
+  is_busier = answer.size > call.size and has_all(answer, call)
   is_harder = answer.all(new => call.all(was => new.note.force.strength > was.note.force.strength))
-  is_busier or (is_harder and has_rhythm(call, answer))
+  is_busier or (is_harder and has_all(call, answer))
 }
 
 fn expect_a_fair_fight(contest: Contest) {
@@ -135,12 +135,12 @@ test "a stubborn doughnut's defender never runs out of room to dent" {
   expect smallest_dent(compose(132.0, 1200, 10, 1)) >= percent / 100
 }
 
-test "the seed chooses the rhythms" {
+test "the seed chooses the phrases" {
   expect phrases_of(compose(132.0, 30, 5, 1)) == phrases_of(compose(132.0, 30, 5, 1))
   expect phrases_of(compose(132.0, 30, 5, 1)) != phrases_of(compose(132.0, 30, 5, 2))
 }
 
-test "the stubbornness changes the dents, and not the rhythms" (
+test "the stubbornness changes the dents, and not the phrases" (
   tempo: Tempo,
   extra: ExtraSeconds,
   stubbornness: Stubbornness,

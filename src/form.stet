@@ -140,7 +140,7 @@ fn fullness(stage: Stage, turns: [Turn], slots_per_beat: Int) -> F64 {
   F64(busiest) / F64(stage.beats_per_turn * slots_per_beat)
 }
 
-// A better fight isn't worth phrases so full that they lose their rhythm.
+// A better fight isn't worth phrases so full that they blur.
 fn turns_for(
   stage: Stage,
   turn_count: Int,

@@ -1,4 +1,8 @@
-// Rhythms, and the ways in which a drummer copies and tops one.
+// Phrases, and the ways in which a drummer copies and tops one.
+//
+// There are two ways of drumming. Drummers who play `freely` make up their own motifs, and those
+// who play `with_rhythm` build every phrase on the bar that the user gave. Either way, a phrase is
+// topped by embellishing it or by slamming.
 import random { Rng }
 
 // Where on the thing a note lands, from the lowest sound to the highest.
@@ -31,7 +35,7 @@ spec fn is_light(slot: Note?) -> Bool {
 }
 
 // The phrase that starts the contest, which has nothing to copy.
-pub fn opening(slot_count: Int, slots_per_beat: Int, notes: Int, edit rng: Rng) -> Phrase {
+pub fn open_freely(slot_count: Int, slots_per_beat: Int, notes: Int, edit rng: Rng) -> Phrase {
   var phrase: Phrase = List.filled(slot_count, none)
   phrase[0] = Note { spot: :belly, force: :accent }
   add_notes(edit phrase, slots_per_beat, notes - 1, edit rng)
@@ -39,7 +43,7 @@ pub fn opening(slot_count: Int, slots_per_beat: Int, notes: Int, edit rng: Rng) 
 }
 
 // Tops a phrase by playing all of it, with more notes in its gaps, to make `notes` in all.
-pub fn embellish(call: [Note?], slots_per_beat: Int, notes: Int, edit rng: Rng) -> Phrase {
+pub fn embellish_freely(call: [Note?], slots_per_beat: Int, notes: Int, edit rng: Rng) -> Phrase {
   require note_count(call) < notes <= call.size
 
   claim repeats(result, call)
@@ -53,7 +57,7 @@ pub fn embellish(call: [Note?], slots_per_beat: Int, notes: Int, edit rng: Rng) 
     }
   }
 
-  // Slams are eased, which leaves the next `hammer` something to top.
+  // Slams are eased, which leaves the next `slam_freely` something to top.
   var answer: Phrase = call.map(slot => slot.map(note => eased(note)))
   add_notes(edit answer, slots_per_beat, notes - note_count(call), edit rng)
   answer
@@ -63,34 +67,9 @@ fn eased(note: Note) -> Note {
   if note.force is :slam { Note { ..note, force: :accent } } else { note }
 }
 
-// Tops a phrase that has grown too busy to add to, by picking out `notes` of its notes and slamming
-// them. They're the motif for the phrases that follow.
-pub fn hammer(call: [Note?], slots_per_beat: Int, notes: Int, edit rng: Rng) -> Phrase {
-  require 1 <= notes <= note_count(call)
-
-  claim repeats(call, result)
-  claim result.size == call.size and note_count(result) == notes
-  claim every slot in result {
-    if slot is some(note) { note.force is :slam }
-  }
-
-  var answer: Phrase = List.filled(call.size, none)
-  for _ in 0..notes {
-    at = pick_slot(call.size, edit rng, at => {
-      is_free = call[at] is not none and answer[at] is none
-      if is_free { appeal(answer, at, slots_per_beat) } else { 0.0 }
-    })
-
-    note = call[at] else panic("only a slot with a note has any appeal")
-    answer[at] = Note { ..note, force: :slam }
-  }
-
-  answer
-}
-
 // Tops a phrase that has a given rhythm in it, by playing all of it with more notes in its gaps, to
 // make `notes` in all. The rhythm is as it's `written`, and the new notes stay in the background.
-pub fn decorate(
+pub fn embellish_with_rhythm(
   written: [Note?],
   call: [Note?],
   slots_per_beat: Int,
@@ -119,8 +98,33 @@ pub fn decorate(
   answer
 }
 
+// Tops a phrase that has grown too busy to add to, by picking out `notes` of its notes and slamming
+// them. They're the motif for the phrases that follow.
+pub fn slam_freely(call: [Note?], slots_per_beat: Int, notes: Int, edit rng: Rng) -> Phrase {
+  require 1 <= notes <= note_count(call)
+
+  claim repeats(call, result)
+  claim result.size == call.size and note_count(result) == notes
+  claim every slot in result {
+    if slot is some(note) { note.force is :slam }
+  }
+
+  var answer: Phrase = List.filled(call.size, none)
+  for _ in 0..notes {
+    at = pick_slot(call.size, edit rng, at => {
+      is_free = call[at] is not none and answer[at] is none
+      if is_free { appeal(answer, at, slots_per_beat) } else { 0.0 }
+    })
+
+    note = call[at] else panic("only a slot with a note has any appeal")
+    answer[at] = Note { ..note, force: :slam }
+  }
+
+  answer
+}
+
 // Tops a phrase that has a given rhythm in it, by slamming that rhythm and nothing else.
-pub fn slam(written: [Note?]) -> Phrase {
+pub fn slam_with_rhythm(written: [Note?]) -> Phrase {
   claim repeats(result, written) and repeats(written, result)
   claim every slot in result {
     if slot is some(note) { note.force is :slam }

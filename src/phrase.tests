@@ -1,6 +1,7 @@
 type NoteCount = Int where 1 <= it <= 31
 
-fn rhythm(phrase: [Note?]) -> Text {
+// A character for each slot, by its force.
+fn picture(phrase: [Note?]) -> Text {
   phrase
     .map(slot => match slot?.force {
       some(:slam) => "X"
@@ -13,16 +14,16 @@ fn rhythm(phrase: [Note?]) -> Text {
 
 test "an opening starts on the downbeat" (seed: Int, notes: NoteCount) {
   var rng = random.new(seed)
-  phrase = opening(32, 8, notes, edit rng)
+  phrase = open_freely(32, 8, notes, edit rng)
   expect phrase[0] is not none
   expect note_count(phrase) == notes
 }
 
 test "a phrase can be embellished until it's full" (seed: Int) {
   var rng = random.new(seed)
-  var call = opening(32, 8, 1, edit rng)
+  var call = open_freely(32, 8, 1, edit rng)
   for notes in 2..=32 {
-    answer = embellish(call, 8, notes, edit rng)
+    answer = embellish_freely(call, 8, notes, edit rng)
     expect note_count(answer) == notes
     for at, slot in call {
       if slot is not none { expect answer[at] == slot }
@@ -32,30 +33,30 @@ test "a phrase can be embellished until it's full" (seed: Int) {
   }
 }
 
-test "hammering slams just the number of notes that was asked for" (seed: Int, notes: NoteCount) {
+test "a free motif has just the number of slams that was asked for" (seed: Int, notes: NoteCount) {
   var rng = random.new(seed)
-  call = opening(32, 8, 31, edit rng)
-  answer = hammer(call, 8, notes, edit rng)
+  call = open_freely(32, 8, 31, edit rng)
+  answer = slam_freely(call, 8, notes, edit rng)
   expect note_count(answer) == notes
-  expect rhythm(answer).count("X") == notes
+  expect picture(answer).count("X") == notes
 }
 
-test "the answer to a hammered phrase has no slams" (seed: Int) {
+test "the answer to a free motif has no slams" (seed: Int) {
   var rng = random.new(seed)
-  hammered = hammer(opening(32, 8, 20, edit rng), 8, 8, edit rng)
-  expect rhythm(embellish(hammered, 8, 10, edit rng)).count("X") == 0
+  motif = slam_freely(open_freely(32, 8, 20, edit rng), 8, 8, edit rng)
+  expect picture(embellish_freely(motif, 8, 10, edit rng)).count("X") == 0
 }
 
 test "a roll fills every gap, and keeps the call in its accents" {
   note = Note { spot: :rim, force: :ghost }
   call: Phrase = [note, none, none, note]
-  expect rhythm(roll(call, 10)) == "xooxxooxxo"
+  expect picture(roll(call, 10)) == "xooxxooxxo"
 }
 
 test "few motifs leave a gap of more than a beat" {
   gappy = List.filled_by(200, seed => {
     var rng = random.new(seed)
-    rhythm(opening(32, 8, 8, edit rng)).contains(".".repeat(8))
+    picture(open_freely(32, 8, 8, edit rng)).contains(".".repeat(8))
   })
 
   expect gappy.count(has_gap => has_gap) < 30
@@ -68,16 +69,16 @@ fn accent_and_tap(slot_count: Int) -> Phrase {
   written
 }
 
-test "a slammed rhythm can be decorated until it's full, and keeps its one accent" (seed: Int) {
+test "a slammed rhythm can be embellished until it's full, and keeps its one accent" (seed: Int) {
   slots_per_beat = each(8, 12)
   written = accent_and_tap(2 * slots_per_beat)
-  var rng = random.new(seed), call = slam(written)
-  expect rhythm(call).starts_with("....X...X.") and note_count(call) == 2
+  var rng = random.new(seed), call = slam_with_rhythm(written)
+  expect picture(call).starts_with("....X...X.") and note_count(call) == 2
   for notes in 3..=written.size {
-    answer = decorate(written, call, slots_per_beat, notes, edit rng)
+    answer = embellish_with_rhythm(written, call, slots_per_beat, notes, edit rng)
     expect note_count(answer) == notes
     expect answer[4] == written[4] and answer[8] == written[8]
-    expect rhythm(answer).count("o") == notes - 1
+    expect picture(answer).count("o") == notes - 1
     for at, slot in call {
       if slot is not none and written[at] is none { expect answer[at] == slot }
     }
