@@ -122,14 +122,14 @@ fn Drummers.trade(edit self, stage: Stage, turns: [Turn]) -> List<Stroke> {
   claim Drummers.play.calls.size == turns.size
   claim before Drummers.play(_, _, played) {
     if old @rhythm is some(bar) {
-      phrase.repeats(played, bar.written(stage.beats_per_turn, old @layout.slots_per_beat))
+      phrase.repeats(played, bar.written(stage.beats_per_turn, old @layout.grid))
     }
   }
 
   var strokes = List<Stroke>()
   for index, turn in turns {
     answer = if @rhythm is some(bar) {
-      @answer_with_rhythm(bar.written(stage.beats_per_turn, @layout.slots_per_beat), turn)
+      @answer_with_rhythm(bar.written(stage.beats_per_turn, @layout.grid), turn)
     } else {
       @answer_freely(turn, @layout.slots_in(stage))
     }
@@ -141,18 +141,17 @@ fn Drummers.trade(edit self, stage: Stage, turns: [Turn]) -> List<Stroke> {
 }
 
 fn Drummers.answer_freely(edit self, turn: Turn, slot_count: Int) -> Phrase {
-  slots_per_beat = @layout.slots_per_beat
   if @last.is_empty() {
-    return phrase.open_freely(slot_count, slots_per_beat, turn.notes, edit @rng)
+    return phrase.open_freely(slot_count, @layout.grid, turn.notes, edit @rng)
   }
 
   // The roll is longer than a turn, so it's the start of it that gets answered.
   call = @last[..slot_count]
   if turn.starts_rally {
-    phrase.slam_freely(call, slots_per_beat, turn.notes, edit @rng)
+    phrase.slam_freely(call, @layout.grid, turn.notes, edit @rng)
   } else {
     // allow(slow-guard): counting the notes of one phrase costs little.
-    phrase.embellish_freely(call, slots_per_beat, turn.notes, edit @rng)
+    phrase.embellish_freely(call, @layout.grid, turn.notes, edit @rng)
   }
 }
 
@@ -164,15 +163,15 @@ fn Drummers.answer_with_rhythm(edit self, take written: Phrase, turn: Turn) -> P
   if turn.starts_rally { return phrase.slam_with_rhythm(written) }
 
   // allow(slow-guard): counting the notes of one phrase costs little.
-  phrase.embellish_with_rhythm(written, @last, @layout.slots_per_beat, turn.notes, edit @rng)
+  phrase.embellish_with_rhythm(written, @last, @layout.grid, turn.notes, edit @rng)
 }
 
 fn Drummers.roll(edit self) -> List<Stroke> {
-  @play(:right, phrase.roll(@last, @layout.roll_beats * @layout.slots_per_beat))
+  @play(:right, phrase.roll(@last, @layout.roll_beats * @layout.grid.slots_per_beat()))
 }
 
 fn Drummers.last_slam(edit self) -> List<Stroke> {
-  var beat: Phrase = List.filled(@layout.slots_per_beat, none)
+  var beat: Phrase = List.filled(@layout.grid.slots_per_beat(), none)
   beat[0] = Note { spot: :belly, force: :slam }
   @play(:left, beat)
 }

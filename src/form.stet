@@ -3,7 +3,7 @@
 // After a moment of hum, the drummers trade bars in the climb, the right drummer rolls, and they
 // trade half bars in the comeback. The left drummer opens and closes both the climb and the
 // comeback, and ends with one more slam. The rest of the time is the teaspoon's.
-import ./phrase
+import ./phrase { Grid }
 import ./rhythm { Rhythm }
 import ./wav
 
@@ -40,6 +40,11 @@ fn min_beats(rhythm: Rhythm?) -> Int {
 // A rally is a run of turns that build on one motif.
 const longest_rally = 7
 
+const sixteenths = Grid { steps_per_beat: 4, slots_per_step: 2 }
+
+// With two slots to a step of these, the shortest roll would have too few blows.
+const triplets = Grid { steps_per_beat: 3, slots_per_step: 4 }
+
 // The roll fills every slot, so at a slow tempo the slots get finer, to keep it furious.
 const min_slots_per_second = 14.0
 
@@ -51,13 +56,7 @@ pub data Blows { least: Int, wanted: Int }
 // What the doughnut's resistance asks of the form.
 pub data Needs { climb: Blows, comeback: Blows }
 
-pub data Form {
-  tempo: Tempo,
-  slots_per_beat: Int,
-  climb: List<Turn>,
-  roll_beats: Int,
-  comeback: List<Turn>,
-}
+pub data Form { tempo: Tempo, grid: Grid, climb: List<Turn>, roll_beats: Int, comeback: List<Turn> }
 
 pub data TooShort { shortest: Int }
 
@@ -85,19 +84,17 @@ pub fn plan(tempo: Tempo, seconds: Seconds, needs: Needs, rhythm: Rhythm? = none
   traded = beats_in(seconds, tempo) - min_roll_beats - last_slam_beats
   split = best_split(traded, needs, min_turns(rhythm))
 
-  // With six slots to a beat of triplets, the shortest roll would have too few blows.
-  var slots_per_beat = if rhythm?.steps_per_beat() == 3 { 12 } else { 8 }
-  while F64(slots_per_beat) * tempo / 60.0 < min_slots_per_second { slots_per_beat *= 2 }
-  climb = turns_for(:climb, split.climb_turns, needs.climb, slots_per_beat, rhythm)
-  comeback = turns_for(:comeback, split.comeback_turns, needs.comeback, slots_per_beat, rhythm)
+  var grid = if rhythm?.steps_per_beat() == 3 { triplets } else { sixteenths }
+  while F64(grid.slots_per_beat()) * tempo / 60.0 < min_slots_per_second { grid = grid.finer() }
+  climb = turns_for(:climb, split.climb_turns, needs.climb, grid, rhythm)
+  comeback = turns_for(:comeback, split.comeback_turns, needs.comeback, grid, rhythm)
 
   // Only the roll may be without a rest.
-  while fullness(:climb, climb, slots_per_beat) >= 1.0
-      or fullness(:comeback, comeback, slots_per_beat) >= 1.0 {
-    slots_per_beat *= 2
+  while fullness(:climb, climb, grid) >= 1.0 or fullness(:comeback, comeback, grid) >= 1.0 {
+    grid = grid.finer()
   }
 
-  Form { tempo, slots_per_beat, climb, roll_beats: min_roll_beats + split.spare_beats, comeback }
+  Form { tempo, grid, climb, roll_beats: min_roll_beats + split.spare_beats, comeback }
 }
 
 data Split { climb_turns: Int, comeback_turns: Int, spare_beats: Int }
@@ -135,9 +132,9 @@ fn odd_at_most(count: Int) -> Int {
 }
 
 // The share of its slots that the busiest phrase fills.
-fn fullness(stage: Stage, turns: [Turn], slots_per_beat: Int) -> F64 {
+fn fullness(stage: Stage, turns: [Turn], grid: Grid) -> F64 {
   busiest = turns.map(turn => turn.notes).max() else panic("a stage has turns")
-  F64(busiest) / F64(stage.beats_per_turn * slots_per_beat)
+  F64(busiest) / F64(stage.beats_per_turn * grid.slots_per_beat())
 }
 
 // A better fight isn't worth phrases so full that they blur.
@@ -145,12 +142,12 @@ fn turns_for(
   stage: Stage,
   turn_count: Int,
   blows: Blows,
-  slots_per_beat: Int,
+  grid: Grid,
   rhythm: Rhythm? = none,
 ) -> List<Turn> {
   bare_notes = rhythm.map(bar => phrase.note_count(bar.first_beats(stage.beats_per_turn)))
   turns = busy_enough(stage, turn_count, blows.wanted, bare_notes)
-  if fullness(stage, turns, slots_per_beat) <= 7.0 / 8.0 {
+  if fullness(stage, turns, grid) <= 7.0 / 8.0 {
     turns
   } else {
     busy_enough(stage, turn_count, blows.least, bare_notes)
@@ -199,10 +196,10 @@ fn rallies(stage: Stage, turn_count: Int, floor: Int, bare_notes: Int? = none) -
   turns
 }
 
-pub fn Form.slots_in(self, stage: Stage) -> Int { stage.beats_per_turn * @slots_per_beat }
+pub fn Form.slots_in(self, stage: Stage) -> Int { stage.beats_per_turn * @grid.slots_per_beat() }
 
 // When a slot starts, counting from the first stroke's.
 pub fn Form.frame_of(self, slot: Int) -> Int {
-  seconds = lead_in_seconds + F64(slot) / F64(@slots_per_beat) * 60.0 / @tempo
+  seconds = lead_in_seconds + F64(slot) / F64(@grid.slots_per_beat()) * 60.0 / @tempo
   wav.frames_in(seconds)
 }

@@ -32,8 +32,8 @@ test "with few turns, the phrases get busier" {
 }
 
 test "the left drummer gets the wanted blows only if they fit the slots" {
-  expect left_notes(turns_for(:climb, 13, needs.climb, 8)) >= 150
-  expect 120 <= left_notes(turns_for(:climb, 9, needs.climb, 8)) < 150
+  expect left_notes(turns_for(:climb, 13, needs.climb, sixteenths)) >= 150
+  expect 120 <= left_notes(turns_for(:climb, 9, needs.climb, sixteenths)) < 150
 }
 
 test "a short contest gives the climb its share of the beats" {
@@ -41,8 +41,8 @@ test "a short contest gives the climb its share of the beats" {
 }
 
 test "slots are thirty-second notes, unless the tempo is slow" {
-  expect plan(132.0, 75, needs).slots_per_beat == 8
-  expect plan(60.0, 180, needs).slots_per_beat == 16
+  expect plan(132.0, 75, needs).grid.slots_per_beat() == 8
+  expect plan(60.0, 180, needs).grid.slots_per_beat() == 16
 }
 
 test "every form fills its time, and gives the left drummer the first and last turns" {
@@ -56,7 +56,7 @@ test "every form fills its time, and gives the left drummer the first and last t
       expect 6 <= form.roll_beats <= 9
 
       beats = 4 * form.climb.size + form.roll_beats + 2 * form.comeback.size + 1
-      lap_frames = seconds * 44_100 - form.frame_of(beats * form.slots_per_beat)
+      lap_frames = seconds * 44_100 - form.frame_of(beats * form.grid.slots_per_beat())
       expect wav.frames_in(4.5) <= lap_frames <= wav.frames_in(4.5 + 60.0 / tempo)
     }
   }
@@ -79,9 +79,9 @@ test "with few turns, a bare phrase and its answer get no busier" {
 }
 
 test "triplets have three slots to a beat, doubled until the roll has enough" {
-  triplets = rhythm.parse("B.s|.sr|.s.|s.r")
-  expect plan(1000.0, 75, needs, triplets).slots_per_beat == 12
-  expect plan(60.0, 180, needs, triplets).slots_per_beat == 24
+  bar = rhythm.parse("B.s|.sr|.s.|s.r")
+  expect plan(1000.0, 75, needs, bar).grid.slots_per_beat() == 12
+  expect plan(60.0, 180, needs, bar).grid.slots_per_beat() == 24
 }
 
 test "with a rhythm, every form fills its time and gives the left drummer enough blows" {
@@ -98,7 +98,7 @@ test "with a rhythm, every form fills its time and gives the left drummer enough
       expect 6 <= form.roll_beats <= 9
 
       beats = 4 * form.climb.size + form.roll_beats + 2 * form.comeback.size + 1
-      lap_frames = seconds * 44_100 - form.frame_of(beats * form.slots_per_beat)
+      lap_frames = seconds * 44_100 - form.frame_of(beats * form.grid.slots_per_beat())
       expect wav.frames_in(4.5) <= lap_frames <= wav.frames_in(4.5 + 60.0 / tempo)
     }
   }

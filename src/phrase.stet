@@ -21,6 +21,14 @@ pub data Note { spot: Spot, force: Force }
 // A stretch of time that's cut into equal slots, each of which holds a note or a rest.
 pub type Phrase = List<Note?>
 
+// How a beat is cut up: into steps, which are sixteenth notes or triplets, and those into slots.
+pub data Grid { steps_per_beat: Int, slots_per_step: Int }
+
+pub fn Grid.slots_per_beat(self) -> Int { @steps_per_beat * @slots_per_step }
+
+// The same steps, with twice as many slots.
+pub fn Grid.finer(self) -> Grid { Grid { ..self, slots_per_step: 2 * @slots_per_step } }
+
 pub fn note_count(phrase: [Note?]) -> Int { phrase.count(slot => slot is not none) }
 
 // Wherever `call` has a note, `answer` has one on the same spot.
@@ -35,15 +43,15 @@ spec fn is_light(slot: Note?) -> Bool {
 }
 
 // The phrase that starts the contest, which has nothing to copy.
-pub fn open_freely(slot_count: Int, slots_per_beat: Int, notes: Int, edit rng: Rng) -> Phrase {
+pub fn open_freely(slot_count: Int, grid: Grid, notes: Int, edit rng: Rng) -> Phrase {
   var phrase: Phrase = List.filled(slot_count, none)
   phrase[0] = Note { spot: :belly, force: :accent }
-  add_notes(edit phrase, slots_per_beat, notes - 1, edit rng)
+  add_notes(edit phrase, grid, notes - 1, edit rng)
   phrase
 }
 
 // Tops a phrase by playing all of it, with more notes in its gaps, to make `notes` in all.
-pub fn embellish_freely(call: [Note?], slots_per_beat: Int, notes: Int, edit rng: Rng) -> Phrase {
+pub fn embellish_freely(call: [Note?], grid: Grid, notes: Int, edit rng: Rng) -> Phrase {
   require note_count(call) < notes <= call.size
 
   claim repeats(result, call)
@@ -59,7 +67,7 @@ pub fn embellish_freely(call: [Note?], slots_per_beat: Int, notes: Int, edit rng
 
   // Slams are eased, which leaves the next `slam_freely` something to top.
   var answer: Phrase = call.map(slot => slot.map(note => eased(note)))
-  add_notes(edit answer, slots_per_beat, notes - note_count(call), edit rng)
+  add_notes(edit answer, grid, notes - note_count(call), edit rng)
   answer
 }
 
@@ -72,7 +80,7 @@ fn eased(note: Note) -> Note {
 pub fn embellish_with_rhythm(
   written: [Note?],
   call: [Note?],
-  slots_per_beat: Int,
+  grid: Grid,
   notes: Int,
   edit rng: Rng,
 ) -> Phrase {
@@ -94,13 +102,13 @@ pub fn embellish_with_rhythm(
   }
 
   var answer: Phrase = List.filled_by(call.size, at => written[at] else call[at])
-  add_notes(edit answer, slots_per_beat, notes - note_count(call), edit rng, may_accent: false)
+  add_notes(edit answer, grid, notes - note_count(call), edit rng, may_accent: false)
   answer
 }
 
 // Tops a phrase that has grown too busy to add to, by picking out `notes` of its notes and slamming
 // them. They're the motif for the phrases that follow.
-pub fn slam_freely(call: [Note?], slots_per_beat: Int, notes: Int, edit rng: Rng) -> Phrase {
+pub fn slam_freely(call: [Note?], grid: Grid, notes: Int, edit rng: Rng) -> Phrase {
   require 1 <= notes <= note_count(call)
 
   claim repeats(call, result)
@@ -113,7 +121,7 @@ pub fn slam_freely(call: [Note?], slots_per_beat: Int, notes: Int, edit rng: Rng
   for _ in 0..notes {
     at = pick_slot(call.size, edit rng, at => {
       is_free = call[at] is not none and answer[at] is none
-      if is_free { appeal(answer, at, slots_per_beat) } else { 0.0 }
+      if is_free { appeal(answer, at, grid) } else { 0.0 }
     })
 
     note = call[at] else panic("only a slot with a note has any appeal")
@@ -146,13 +154,7 @@ pub fn roll(call: [Note?], slot_count: Int) -> Phrase {
   })
 }
 
-fn add_notes(
-  edit phrase: Phrase,
-  slots_per_beat: Int,
-  count: Int,
-  edit rng: Rng,
-  may_accent: Bool = true,
-) {
+fn add_notes(edit phrase: Phrase, grid: Grid, count: Int, edit rng: Rng, may_accent: Bool = true) {
   claim phrase.size == old phrase.size
   claim every at in 0..phrase.size {
     if (old phrase)[at] is not none { phrase[at] == (old phrase)[at] }
@@ -165,11 +167,11 @@ fn add_notes(
 
   for _ in 0..count {
     at = pick_slot(phrase.size, edit rng, at => {
-      if phrase[at] is none { appeal(phrase, at, slots_per_beat) } else { 0.0 }
+      if phrase[at] is none { appeal(phrase, at, grid) } else { 0.0 }
     })
 
     if phrase[at] is not none { panic("only an empty slot has any appeal") }
-    note = new_note(note_value(at, slots_per_beat), edit rng)
+    note = new_note(note_value(at, grid), edit rng)
     phrase[at] = if note.force is :accent and not may_accent {
       Note { ..note, force: :tap }
     } else {
@@ -182,36 +184,27 @@ fn pick_slot(slot_count: Int, edit rng: Rng, weight: fn(Int) -> F64) -> Int {
   rng.weighted(List.filled_by(slot_count, weight)) else panic("a slot is left to pick")
 }
 
-// A step is a sixteenth note, unless the beat's slots come in threes, which makes it a triplet.
-fn slots_per_step(slots_per_beat: Int) -> Int {
-  if slots_per_beat % 3 == 0 { slots_per_beat / 3 } else { slots_per_beat / 4 }
-}
-
 // The longest note that can start in a slot, in slots. Halfway through a beat of triplets, that's
 // half a step and not half a beat, which would go against them.
-fn note_length(at: Int, slots_per_beat: Int) -> Int {
-  step = slots_per_step(slots_per_beat)
-  at.gcd(if at % step == 0 { slots_per_beat } else { step })
+fn note_length(at: Int, grid: Grid) -> Int {
+  at.gcd(if at % grid.slots_per_step == 0 { grid.slots_per_beat() } else { grid.slots_per_step })
 }
 
 // The kind of note that that is: 4 for a quarter note, 8 for an eighth, 12 for a triplet, and so
 // on.
-fn note_value(at: Int, slots_per_beat: Int) -> Int {
-  4 * slots_per_beat / note_length(at, slots_per_beat)
-}
+fn note_value(at: Int, grid: Grid) -> Int { 4 * grid.slots_per_beat() / note_length(at, grid) }
 
 // How much a drummer wants to put a note in a slot. The downbeat and the pulse come first. Anything
 // quicker than a step is only wanted between two notes, where it makes a run and not a
 // stumble, and runs gather toward the end of the phrase.
-fn appeal(phrase: [Note?], at: Int, slots_per_beat: Int) -> F64 {
+fn appeal(phrase: [Note?], at: Int, grid: Grid) -> F64 {
   if at == 0 { return 1e6 }
-  value = note_value(at, slots_per_beat)
+  value = note_value(at, grid)
   if value <= 16 {
-    return F64(if value <= 8 { 12 } else { 7 })
-      * loneliness(phrase, at, slots_per_step(slots_per_beat))
+    return F64(if value <= 8 { 12 } else { 7 }) * loneliness(phrase, at, grid.slots_per_step)
   }
 
-  reach = note_length(at, slots_per_beat)
+  reach = note_length(at, grid)
   ends_phrase = at + reach >= phrase.size
   is_between_notes =
     phrase[at - reach] is not none and (ends_phrase or phrase[at + reach] is not none)

@@ -1,5 +1,5 @@
 // A bar that the listener hands the drummers.
-import ./phrase { Note, Phrase }
+import ./phrase { Grid, Note, Phrase }
 
 const beats_per_bar = 4
 
@@ -57,21 +57,20 @@ pub fn Rhythm.steps_per_beat(self) -> Int { @steps.size / beats_per_bar }
 pub fn Rhythm.first_beats(self, beats: Int) -> [Note?] { @steps[..beats * @steps_per_beat()] }
 
 // Those steps as a phrase, with each note in the first slot of its step.
-pub fn Rhythm.written(self, beats: Int, slots_per_beat: Int) -> Phrase {
-  require slots_per_beat % @steps_per_beat() == 0
+pub fn Rhythm.written(self, beats: Int, grid: Grid) -> Phrase {
+  require grid.steps_per_beat == @steps_per_beat()
 
-  claim result.size == beats * slots_per_beat
+  claim result.size == beats * grid.slots_per_beat()
 
   // A slot has a step's note if they start at the same time, and is empty otherwise.
-  spec width = 4 * slots_per_beat / @steps.size
+  spec width = 4 * grid.slots_per_beat() / @steps.size
   claim every at in 0..result.size {
     result[at] == if at % width == 0 { @steps[at / width] } else { none }
   }
 
   steps = @first_beats(beats)
-  slots_per_step = slots_per_beat / @steps_per_beat()
-  List.filled_by(beats * slots_per_beat, at => if at % slots_per_step == 0 {
-    steps[at / slots_per_step]
+  List.filled_by(beats * grid.slots_per_beat(), at => if at % grid.slots_per_step == 0 {
+    steps[at / grid.slots_per_step]
   } else {
     none
   })

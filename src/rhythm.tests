@@ -34,12 +34,14 @@ test "it may begin with a rest, but its first half needs a note" {
   expect parse(".".repeat(size)) fails BadPattern.empty_first_half
 }
 
-fn slots_with_notes(written: Phrase) -> List<Int> {
+fn slots_with_notes(pattern: Str, beats: Int, slots_per_step: Int) -> List<Int> {
+  bar = parse(pattern)
+  written = bar.written(beats, Grid { steps_per_beat: bar.steps_per_beat(), slots_per_step })
   List.filled_by(written.size, at => at).filter(at => written[at] is not none)
 }
 
 test "a phrase has each note at the start of its step" {
-  expect slots_with_notes(parse("B..s ..B. ..r. S...").written(4, 8)) == [0, 6, 12, 20, 24]
-  expect slots_with_notes(parse("B..s ..B. ..r. S...").written(2, 16)) == [0, 12, 24]
-  expect slots_with_notes(parse(".bs|.sr|.s.|s.r").written(2, 12)) == [4, 8, 16, 20]
+  expect slots_with_notes("B..s ..B. ..r. S...", beats: 4, slots_per_step: 2) == [0, 6, 12, 20, 24]
+  expect slots_with_notes("B..s ..B. ..r. S...", beats: 2, slots_per_step: 4) == [0, 12, 24]
+  expect slots_with_notes(".bs|.sr|.s.|s.r", beats: 2, slots_per_step: 4) == [4, 8, 16, 20]
 }
