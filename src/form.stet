@@ -40,6 +40,43 @@ fn min_beats(rhythm: Rhythm?) -> Int {
 // A rally is a run of turns that build on one motif.
 const longest_rally = 7
 
+// How a stage's rallies grow, which depends on whether the drummers were given a rhythm.
+data RallyRules {
+  // How many notes the first motif has, and how many each turn of a rally adds.
+  motif_notes: Int,
+  notes_added: Int,
+  // How many sizes of motif the stage goes through, each a turn busier than the last.
+  motif_sizes: Int,
+  // How many turns at the start of a rally get no busier when time is short.
+  unhurried_turns: Int,
+  // How many turns after the stage count toward its last rally.
+  turns_after: Int,
+}
+
+fn free_rules(stage: Stage) -> RallyRules {
+  RallyRules {
+    motif_notes: stage.fewest_notes,
+    notes_added: stage.notes_added,
+    motif_sizes: 3,
+    unhurried_turns: 0,
+    turns_after: 0,
+  }
+}
+
+// Every motif is the bare rhythm.
+fn rhythm_rules(stage: Stage, bar: Rhythm) -> RallyRules {
+  RallyRules {
+    motif_notes: phrase.note_count(bar.first_beats(stage.beats_per_turn)),
+    notes_added: stage.notes_added,
+    motif_sizes: 1,
+    // A bare phrase can't be hurried, and its answer isn't. The first one leaves next to no dent,
+    // so a busy answer would have no ground to win back.
+    unhurried_turns: 2,
+    // The roll or the closing slam comes next, and it too keeps the rhythm from coming back bare.
+    turns_after: 1,
+  }
+}
+
 const sixteenths = Grid { steps_per_beat: 4, slots_per_step: 2 }
 
 // With two slots to a step of these, the shortest roll would have too few blows.
@@ -143,27 +180,22 @@ fn turns_for(
   turn_count: Int,
   blows: Blows,
   grid: Grid,
-  rhythm: Rhythm? = none,
+  rhythm: Rhythm?,
 ) -> List<Turn> {
-  bare_notes = rhythm.map(bar => phrase.note_count(bar.first_beats(stage.beats_per_turn)))
-  turns = busy_enough(stage, turn_count, blows.wanted, bare_notes)
+  rules = if rhythm is some(bar) { rhythm_rules(stage, bar) } else { free_rules(stage) }
+  turns = busy_enough(rules, turn_count, blows.wanted)
   if fullness(stage, turns, grid) <= 7.0 / 8.0 {
     turns
   } else {
-    busy_enough(stage, turn_count, blows.least, bare_notes)
+    busy_enough(rules, turn_count, blows.least)
   }
 }
 
 // With few turns to strike the blows in, each rally has to start out busier.
-fn busy_enough(
-  stage: Stage,
-  turn_count: Int,
-  left_blows: Int,
-  bare_notes: Int? = none,
-) -> List<Turn> {
+fn busy_enough(rules: RallyRules, turn_count: Int, left_blows: Int) -> List<Turn> {
   var floor = 0
   loop {
-    turns = rallies(stage, turn_count, floor, bare_notes)
+    turns = rallies(rules, turn_count, floor)
     if left_notes(turns) >= left_blows { return turns }
     floor += 1
   }
@@ -171,23 +203,17 @@ fn busy_enough(
 
 fn left_notes(turns: [Turn]) -> Int { turns.chunks(2).map(pair => pair[0].notes).sum() }
 
-// Each turn in a rally has more notes than the last. With a rhythm, every rally starts from its
-// `bare_notes`. Without one, later rallies start a little busier.
-fn rallies(stage: Stage, turn_count: Int, floor: Int, bare_notes: Int? = none) -> List<Turn> {
-  // The roll or the closing slam comes next, and it too keeps a rhythm from coming back bare.
-  counted = if bare_notes is none { turn_count } else { turn_count + 1 }
-
-  // A bare phrase can't be hurried, and its answer isn't. The first one leaves next to no dent, so
-  // a busy answer would have no ground to win back.
-  first_hurried = if bare_notes is none { 0 } else { 2 }
-
+// Each turn in a rally has more notes than the last, and one that can be hurried has at least
+// `floor`.
+fn rallies(rules: RallyRules, turn_count: Int, floor: Int) -> List<Turn> {
+  counted = turn_count + rules.turns_after
   rally_count = counted.ceil_div(longest_rally)
   var turns = List<Turn>()
   for rally in 0..rally_count {
-    first_notes = bare_notes else (stage.fewest_notes + 3 * rally / rally_count * stage.notes_added)
+    motif_notes = rules.motif_notes + rules.motif_sizes * rally / rally_count * rules.notes_added
     for place in 0..counted * (rally + 1) / rally_count - turns.size {
-      unhurried = first_notes + place * stage.notes_added
-      notes = if place < first_hurried { unhurried } else { max(unhurried, floor + place) }
+      unhurried = motif_notes + place * rules.notes_added
+      notes = if place < rules.unhurried_turns { unhurried } else { max(unhurried, floor + place) }
       turns.push(Turn { starts_rally: place == 0, notes })
     }
   }

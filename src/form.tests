@@ -24,16 +24,17 @@ test "a length with no room for the contest is refused" {
 }
 
 test "with time to spare, rallies build from sparse to busy" {
-  expect notes_of(rallies(:climb, 13, 0)) == [8, 10, 12, 14, 16, 18, 10, 12, 14, 16, 18, 20, 22]
+  expect notes_of(rallies(free_rules(:climb), 13, 0))
+    == [8, 10, 12, 14, 16, 18, 10, 12, 14, 16, 18, 20, 22]
 }
 
 test "with few turns, the phrases get busier" {
-  expect notes_of(busy_enough(:climb, 3, 100)) == [49, 50, 51]
+  expect notes_of(busy_enough(free_rules(:climb), 3, 100)) == [49, 50, 51]
 }
 
 test "the left drummer gets the wanted blows only if they fit the slots" {
-  expect left_notes(turns_for(:climb, 13, needs.climb, sixteenths)) >= 150
-  expect 120 <= left_notes(turns_for(:climb, 9, needs.climb, sixteenths)) < 150
+  expect left_notes(turns_for(:climb, 13, needs.climb, sixteenths, none)) >= 150
+  expect 120 <= left_notes(turns_for(:climb, 9, needs.climb, sixteenths, none)) < 150
 }
 
 test "a short contest gives the climb its share of the beats" {
@@ -70,12 +71,15 @@ test "with a rhythm, the shortest length is the first with room for 37 beats" (t
 }
 
 test "with a rhythm, every rally starts bare, and the last leaves a turn for what follows" {
-  expect notes_of(rallies(:climb, 13, 0, 5)) == [5, 7, 9, 11, 13, 15, 17, 5, 7, 9, 11, 13, 15]
-  expect notes_of(rallies(:comeback, 7, 0, 3)) == [3, 4, 5, 6, 3, 4, 5]
+  bar = rhythm.parse("B..s ..B. ..r. S...")
+  expect notes_of(rallies(rhythm_rules(:climb, bar), 13, 0))
+    == [5, 7, 9, 11, 13, 15, 17, 5, 7, 9, 11, 13, 15]
+  expect notes_of(rallies(rhythm_rules(:comeback, bar), 7, 0)) == [3, 4, 5, 6, 3, 4, 5]
 }
 
 test "with few turns, a bare phrase and its answer get no busier" {
-  expect notes_of(busy_enough(:climb, 5, 100, 1)) == [1, 3, 49, 50, 51]
+  rules = rhythm_rules(:climb, rhythm.parse("B... .... .... ...."))
+  expect notes_of(busy_enough(rules, 5, 100)) == [1, 3, 49, 50, 51]
 }
 
 test "triplets have three slots to a beat, doubled until the roll has enough" {
