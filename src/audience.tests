@@ -24,10 +24,10 @@ const harmonics = List.filled_by(8, index => 98.0 * F64(index + 1))
 // Whether one of the note's harmonics is `margin` times as loud as all else at that pitch, for some
 // four cycles. That measures a band of about 40 Hz, which is as finely as the ear sorts low sounds.
 // A thud can land right on any one harmonic, but it's soon over.
-fn stands_out(note: [F64], rest: [F64], margin: F64) -> Bool {
-  any start in 0..=note.size / cycle - 4 {
-    heard = tapered(note[start * cycle..][..4 * cycle])
-    over = tapered(rest[start * cycle..][..4 * cycle])
+fn stands_out(drone: [F64], percussion: [F64], margin: F64) -> Bool {
+  any start in 0..=drone.size / cycle - 4 {
+    heard = tapered(drone[start * cycle..][..4 * cycle])
+    over = tapered(percussion[start * cycle..][..4 * cycle])
     harmonics.any(hertz => level_at(heard, hertz) > margin * level_at(over, hertz))
   }
 }
@@ -39,9 +39,9 @@ fn drowning_strikes(strikes: [Strike], margin: F64 = 1.0, hush: Decibels = 0) ->
   body = plain.body_in_room(strikes, end)
   var drowning = List<Int>()
   for at, strike in strikes {
-    note = near_ear(hole[strike.frame..][..10 * cycle], strike)
-    rest = near_ear(body[strike.frame..][..10 * cycle], strike)
-    if loudness(note) < loudness(rest) / 10.0 or not stands_out(note, rest, margin) {
+    drone = near_ear(hole[strike.frame..][..10 * cycle], strike)
+    percussion = near_ear(body[strike.frame..][..10 * cycle], strike)
+    if loudness(drone) < loudness(percussion) / 10.0 or not stands_out(drone, percussion, margin) {
       drowning.push(at)
     }
   }

@@ -1,22 +1,22 @@
 // A few lines that tell a listener what to expect, and when.
 import ./contest { Contest }
-import ./shape { Act, Shape, percent }
+import ./shape { Chain, Shape, percent }
 import ./wav
 
 pub fn describe(contest: Contest) -> Text {
   blow_count = contest.blows().size
   [
-    act_line(contest.climb, "The drummers trade bars"),
-    act_line(contest.roll, "A furious roll from the right"),
-    act_line(contest.comeback, "The left drummer fights back"),
+    part_line(contest.climb, "The drummers trade bars"),
+    part_line(contest.roll, "A furious roll from the right"),
+    part_line(contest.comeback, "The left drummer fights back"),
     "{clock(contest.lap_start)}  The teaspoon's victory lap",
     "The mug wins{margin(contest.comeback.end)}, after {blow_count.with_commas()} blows.",
   ].join("\n")
 }
 
-fn act_line(act: Act, title: Str) -> Text {
-  start = clock(act.blows[0].stroke.frame)
-  "{start}  {title}, from {act.start / percent}% mug to {act.end / percent}%"
+fn part_line(chain: Chain, title: Str) -> Text {
+  start = clock(chain.blows[0].stroke.frame)
+  "{start}  {title}, from {chain.start / percent}% mug to {chain.end / percent}%"
 }
 
 fn margin(mug: Shape) -> Str {

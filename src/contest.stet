@@ -1,9 +1,9 @@
 // The duel, as a list of blows. Nothing here makes a sound.
 import random { Rng }
-import ./form { Blows, Form, Needs, Seconds, Stage, Tempo, Turn }
+import ./form { Quota, Form, Needs, Seconds, TradedPart, Tempo, Turn }
 import ./phrase { Note, Phrase }
 import ./rhythm { Rhythm }
-import ./shape { Act, Blow, Drummer, Landmark, Stroke, percent }
+import ./shape { Chain, Blow, Drummer, Landmark, Stroke, percent }
 import ./wav { FrameCount }
 
 pub type Stubbornness = Int where 0 <= it <= 10
@@ -13,15 +13,19 @@ pub const mug_line = 70 * percent
 
 const fresh_doughnut = percent
 
+// The three parts of a contest, in order.
+pub type Part = climb | roll | comeback
+
+// Each part has a chain of blows.
 pub type Contest {
-  pub readonly climb: Act,
-  pub readonly roll: Act,
-  pub readonly comeback: Act,
+  pub readonly climb: Chain,
+  pub readonly roll: Chain,
+  pub readonly comeback: Chain,
   // When the drumming is over, and when the whole recording is.
   pub readonly lap_start: Int,
   pub readonly frame_count: FrameCount,
 }
-  // It starts as a doughnut, and each act carries on from the one before.
+  // It starts as a doughnut, and each part carries on from the one before.
   claim @climb.start <= percent and @roll.start == @climb.end and @comeback.start == @roll.end
   // It has turned to china when the roll starts, and the roll pounds it exactly halfway back.
   claim @roll.start > 70 * percent and 2 * @roll.end == @climb.start + @roll.start
@@ -38,6 +42,12 @@ pub fn Contest.blows(self) -> List<Blow> {
   claim shape.is_chain(result, @climb.start, @comeback.end)
 
   @climb.blows + @roll.blows + @comeback.blows
+}
+
+// The part that has the blow at this place in `blows`.
+pub fn Contest.part_at(self, at: Int) -> Part {
+  into_roll = at - @climb.blows.size
+  if into_roll < 0 { :climb } else if into_roll < @roll.blows.size { :roll } else { :comeback }
 }
 
 // How close to a mug the left drummer gets before the roll.
@@ -60,7 +70,7 @@ fn resistance(stubbornness: Stubbornness) -> Int { (5 + 4 * stubbornness) * (per
 // The left drummer needs more than the bare minimum, to make up for the right drummer's blows.
 // This is enough for every stubbornness, so that they all get the same strokes. A more stubborn
 // doughnut's journey is shorter, and so always leaves more blows to spare for pushing back.
-fn blows_to_cover(distance: fn(Stubbornness) -> Int) -> Blows {
+fn blows_to_cover(distance: fn(Stubbornness) -> Int) -> Quota {
   var least = 0, wanted = 0
   for stubbornness in 0..=10 {
     bare = distance(stubbornness).ceil_div(shape.max_dent)
@@ -68,7 +78,7 @@ fn blows_to_cover(distance: fn(Stubbornness) -> Int) -> Blows {
     wanted = max(wanted, bare * (130 + 5 * stubbornness) / 100)
   }
 
-  Blows { least, wanted }
+  Quota { least, wanted }
 }
 
 pub fn compose(
@@ -117,21 +127,21 @@ type Drummers {
   turn: Int = 0,
 }
 
-fn Drummers.trade(edit self, stage: Stage, turns: [Turn]) -> List<Stroke> {
+fn Drummers.trade(edit self, part: TradedPart, turns: [Turn]) -> List<Stroke> {
   // Every turn is played, and a given rhythm is in each of them, on its steps and spots.
   claim Drummers.play.calls.size == turns.size
   claim before Drummers.play(_, _, played) {
     if old @rhythm is some(bar) {
-      phrase.repeats(played, bar.written(stage.beats_per_turn, old @layout.grid))
+      phrase.repeats(played, bar.written(part.beats_per_turn, old @layout.grid))
     }
   }
 
   var strokes = List<Stroke>()
   for index, turn in turns {
     answer = if @rhythm is some(bar) {
-      @answer_with_rhythm(bar.written(stage.beats_per_turn, @layout.grid), turn)
+      @answer_with_rhythm(bar.written(part.beats_per_turn, @layout.grid), turn)
     } else {
-      @answer_freely(turn, @layout.slots_in(stage))
+      @answer_freely(turn, @layout.slots_in(part))
     }
 
     strokes.append(@play(if index % 2 == 0 { :left } else { :right }, answer))

@@ -83,7 +83,9 @@ test "phrases start on the beats of the tempo" {
   }
 }
 
-fn ground_won_back(act: Act) -> Int { act.blows.sum(blow => max(blow.before - blow.after, 0)) }
+fn ground_won_back(chain: Chain) -> Int {
+  chain.blows.sum(blow => max(blow.before - blow.after, 0))
+}
 
 test "a more stubborn doughnut wins back more ground" {
   won = [0, 5, 10].map(stubbornness => ground_won_back(compose(132.0, 120, stubbornness, 1).climb))

@@ -1,13 +1,13 @@
-// A hand on the volume of the hole's note. It keeps the note down by the whole hush, and lets it up
-// for a moment when a strike would drown it.
+// A hand on the volume of the drone, which is the hole's note. It keeps the drone down by the whole
+// hush, and lets it up for a moment when a strike would drown it.
 import ./wav { Frame }
 
 pub const most_decibels = 20
 
-// How far the note is turned down.
+// How far the drone is turned down.
 pub type Decibels = Int where 0 <= it <= most_decibels
 
-// A strike's frame, and how far the note may be turned down while that strike is fresh.
+// A strike's frame, and how far the drone may be turned down while that strike is fresh.
 pub data Allowance { frame: Int, decibels: Decibels }
 
 // How long a strike is fresh: ten cycles of the note, or just over a tenth of a second.
@@ -33,7 +33,7 @@ pub type Fader {
   // When the latest strike came. Until there's one, that's long ago.
   struck_at: ProofOnly<Int> = proof_only(-44_100),
 }
-  // The note is never louder than with no hush, or down by more than the hush.
+  // The drone is never louder than with no hush, or down by more than the hush.
   claim 0 <= @notches <= 300 * @hush
   // Before the first strike, and a quarter of a second after the latest, it's down by all of it.
   claim if @now - @struck_at >= 44_100 / 4 { @notches == 300 * @hush }
@@ -44,9 +44,10 @@ pub type Fader {
 
 pub fn Fader.new(hush: Decibels) -> Fader { Fader { hush, notches: hush * notches_per_decibel } }
 
-// Turns the note's next stretch down. Every call has to pass the same allowances, in order of time.
-pub fn Fader.turn_down(edit self, edit note: [Frame], allowances: [Allowance]) {
-  for edit frame in note {
+// Turns the drone's next stretch down. Every call has to pass the same allowances, in order of
+// time.
+pub fn Fader.turn_down(edit self, edit drone: [Frame], allowances: [Allowance]) {
+  for edit frame in drone {
     while allowances.get(@next_allowance) is some(allowance) and allowance.frame <= @now {
       @hold(allowance.decibels)
       @next_allowance += 1

@@ -14,23 +14,23 @@ fn allowances_of(script: Script) -> List<Allowance> {
   allowances
 }
 
-// How many decibels the note is down at each frame, until a third of a second after the strikes.
+// How many decibels the drone is down at each frame, until a third of a second after the strikes.
 fn cuts(hush: Decibels, allowances: [Allowance], block_size: Int = 2048) -> List<F64> {
   count = (allowances.last()?.frame else 0) + 14_700
-  var fader = Fader(hush), note = List.filled(count, Frame { left: 1.0, right: -0.5 })
+  var fader = Fader(hush), drone = List.filled(count, Frame { left: 1.0, right: -0.5 })
   for start in 0..count by block_size {
-    fader.turn_down(edit note[start..min(start + block_size, count)], allowances)
+    fader.turn_down(edit drone[start..min(start + block_size, count)], allowances)
   }
 
-  expect note.all(frame => frame.right == -0.5 * frame.left)
-  note.map(frame => -decibels(frame.left))
+  expect drone.all(frame => frame.right == -0.5 * frame.left)
+  drone.map(frame => -decibels(frame.left))
 }
 
-test "with no hush, the note is left exactly as it is" (script: Script) {
+test "with no hush, the drone is left exactly as it is" (script: Script) {
   expect cuts(0, allowances_of(script)).all(cut => cut == 0.0)
 }
 
-test "away from the strikes, the note is down by the whole hush" (hush: Decibels, script: Script) {
+test "away from the strikes, the drone is down by the whole hush" (hush: Decibels, script: Script) {
   allowances = allowances_of(script)
   for frame, cut in cuts(hush, allowances) {
     if not allowances.any(struck => struck.frame <= frame < struck.frame + 44_100 / 4) {
@@ -47,7 +47,7 @@ test "a fresh strike gets its allowance within 14 ms" (hush: Decibels, script: S
   }
 }
 
-test "the note comes up no further than a strike needs" (hush: Decibels, script: Script) {
+test "the drone comes up no further than a strike needs" (hush: Decibels, script: Script) {
   allowances = allowances_of(script)
   for frame, cut in cuts(hush, allowances) {
     var least = hush

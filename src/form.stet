@@ -18,21 +18,23 @@ pub type Seconds = Int where min_seconds <= it <= wav.max_seconds
 const lead_in_seconds = 0.5
 const min_lap_seconds = 4.5
 
-pub table Stage | beats_per_turn: Int | fewest_notes: Int | notes_added: Int {
-  climb         | 4                   | 8                 | 2
-  comeback      | 2                   | 6                 | 1
+// The two parts of a contest in which the drummers trade phrases, which is all but the roll.
+pub table TradedPart | beats_per_turn: Int | fewest_notes: Int | notes_added: Int {
+  climb              | 4                   | 8                 | 2
+  comeback           | 2                   | 6                 | 1
 }
 
 const min_roll_beats = 6
 const last_slam_beats = 1
 
-// In each stage. A bare phrase has few blows, so with a rhythm the left drummer needs another turn.
+// In each traded part. A bare phrase has few blows, so with a rhythm the left drummer needs another
+// turn.
 fn min_turns(rhythm: Rhythm?) -> Int {
   if rhythm is none { 3 } else { 5 }
 }
 
 fn min_beats(rhythm: Rhythm?) -> Int {
-  min_turns(rhythm) * Stage.all.sum(stage => stage.beats_per_turn)
+  min_turns(rhythm) * TradedPart.all.sum(part => part.beats_per_turn)
     + min_roll_beats
     + last_slam_beats
 }
@@ -40,23 +42,23 @@ fn min_beats(rhythm: Rhythm?) -> Int {
 // A rally is a run of turns that build on one motif.
 const longest_rally = 7
 
-// How a stage's rallies grow, which depends on whether the drummers were given a rhythm.
+// How a part's rallies grow, which depends on whether the drummers were given a rhythm.
 data RallyRules {
   // How many notes the first motif has, and how many each turn of a rally adds.
   motif_notes: Int,
   notes_added: Int,
-  // How many sizes of motif the stage goes through, each a turn busier than the last.
+  // How many sizes of motif the part goes through, each a turn busier than the last.
   motif_sizes: Int,
   // How many turns at the start of a rally get no busier when time is short.
   unhurried_turns: Int,
-  // How many turns after the stage count toward its last rally.
+  // How many turns after the part count toward its last rally.
   turns_after: Int,
 }
 
-fn free_rules(stage: Stage) -> RallyRules {
+fn free_rules(part: TradedPart) -> RallyRules {
   RallyRules {
-    motif_notes: stage.fewest_notes,
-    notes_added: stage.notes_added,
+    motif_notes: part.fewest_notes,
+    notes_added: part.notes_added,
     motif_sizes: 3,
     unhurried_turns: 0,
     turns_after: 0,
@@ -64,10 +66,10 @@ fn free_rules(stage: Stage) -> RallyRules {
 }
 
 // Every motif is the bare rhythm.
-fn rhythm_rules(stage: Stage, bar: Rhythm) -> RallyRules {
+fn rhythm_rules(part: TradedPart, bar: Rhythm) -> RallyRules {
   RallyRules {
-    motif_notes: phrase.note_count(bar.first_beats(stage.beats_per_turn)),
-    notes_added: stage.notes_added,
+    motif_notes: phrase.note_count(bar.first_beats(part.beats_per_turn)),
+    notes_added: part.notes_added,
     motif_sizes: 1,
     // A bare phrase can't be hurried, and its answer isn't. The first one leaves next to no dent,
     // so a busy answer would have no ground to win back.
@@ -87,11 +89,11 @@ const min_slots_per_second = 14.0
 
 pub data Turn { starts_rally: Bool, notes: Int }
 
-// How many blows the left drummer has to have in a stage, and how many would make a better fight.
-pub data Blows { least: Int, wanted: Int }
+// How many blows the left drummer has to have in a part, and how many would make a better fight.
+pub data Quota { least: Int, wanted: Int }
 
 // What the doughnut's resistance asks of the form.
-pub data Needs { climb: Blows, comeback: Blows }
+pub data Needs { climb: Quota, comeback: Quota }
 
 pub data Form { tempo: Tempo, grid: Grid, climb: List<Turn>, roll_beats: Int, comeback: List<Turn> }
 
@@ -136,9 +138,10 @@ pub fn plan(tempo: Tempo, seconds: Seconds, needs: Needs, rhythm: Rhythm? = none
 
 data Split { climb_turns: Int, comeback_turns: Int, spare_beats: Int }
 
-// Shares the beats between the stages, so that the more hurried one is as little hurried as can be.
+// Shares the beats between the traded parts, so that the more hurried one is as little hurried as
+// can be.
 fn best_split(beats: Int, needs: Needs, fewest_turns: Int) -> Split {
-  climb_counts = List.filled_by(beats / Stage.climb.beats_per_turn, turns => turns + 1)
+  climb_counts = List.filled_by(beats / TradedPart.climb.beats_per_turn, turns => turns + 1)
   splits = climb_counts.filter_map(turns => split_with(beats, turns, fewest_turns))
   best = splits.min_by(
     split => max(
@@ -147,21 +150,21 @@ fn best_split(beats: Int, needs: Needs, fewest_turns: Int) -> Split {
     )
   )
 
-  best else panic("the shortest length has room for both stages")
+  best else panic("the shortest length has room for both parts")
 }
 
 fn split_with(beats: Int, climb_turns: Int, fewest_turns: Int) -> Split? {
-  after_climb = beats - climb_turns * Stage.climb.beats_per_turn
-  comeback_turns = odd_at_most(after_climb / Stage.comeback.beats_per_turn)
+  after_climb = beats - climb_turns * TradedPart.climb.beats_per_turn
+  comeback_turns = odd_at_most(after_climb / TradedPart.comeback.beats_per_turn)
   if climb_turns % 2 == 0 or min(climb_turns, comeback_turns) < fewest_turns { return none }
 
-  spare_beats = after_climb - comeback_turns * Stage.comeback.beats_per_turn
+  spare_beats = after_climb - comeback_turns * TradedPart.comeback.beats_per_turn
   Split { climb_turns, comeback_turns, spare_beats }
 }
 
 // How many blows the left drummer has to strike in a beat.
-fn hurry(stage: Stage, turn_count: Int, blows: Blows) -> F64 {
-  F64(blows.least) / F64(turn_count.ceil_div(2) * stage.beats_per_turn)
+fn hurry(part: TradedPart, turn_count: Int, quota: Quota) -> F64 {
+  F64(quota.least) / F64(turn_count.ceil_div(2) * part.beats_per_turn)
 }
 
 fn odd_at_most(count: Int) -> Int {
@@ -169,25 +172,25 @@ fn odd_at_most(count: Int) -> Int {
 }
 
 // The share of its slots that the busiest phrase fills.
-fn fullness(stage: Stage, turns: [Turn], grid: Grid) -> F64 {
-  busiest = turns.map(turn => turn.notes).max() else panic("a stage has turns")
-  F64(busiest) / F64(stage.beats_per_turn * grid.slots_per_beat())
+fn fullness(part: TradedPart, turns: [Turn], grid: Grid) -> F64 {
+  busiest = turns.map(turn => turn.notes).max() else panic("a part has turns")
+  F64(busiest) / F64(part.beats_per_turn * grid.slots_per_beat())
 }
 
 // A better fight isn't worth phrases so full that they blur.
 fn turns_for(
-  stage: Stage,
+  part: TradedPart,
   turn_count: Int,
-  blows: Blows,
+  quota: Quota,
   grid: Grid,
   rhythm: Rhythm?,
 ) -> List<Turn> {
-  rules = if rhythm is some(bar) { rhythm_rules(stage, bar) } else { free_rules(stage) }
-  turns = busy_enough(rules, turn_count, blows.wanted)
-  if fullness(stage, turns, grid) <= 7.0 / 8.0 {
+  rules = if rhythm is some(bar) { rhythm_rules(part, bar) } else { free_rules(part) }
+  turns = busy_enough(rules, turn_count, quota.wanted)
+  if fullness(part, turns, grid) <= 7.0 / 8.0 {
     turns
   } else {
-    busy_enough(rules, turn_count, blows.least)
+    busy_enough(rules, turn_count, quota.least)
   }
 }
 
@@ -222,7 +225,7 @@ fn rallies(rules: RallyRules, turn_count: Int, floor: Int) -> List<Turn> {
   turns
 }
 
-pub fn Form.slots_in(self, stage: Stage) -> Int { stage.beats_per_turn * @grid.slots_per_beat() }
+pub fn Form.slots_in(self, part: TradedPart) -> Int { part.beats_per_turn * @grid.slots_per_beat() }
 
 // When a slot starts, counting from the first stroke's.
 pub fn Form.frame_of(self, slot: Int) -> Int {

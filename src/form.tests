@@ -1,6 +1,6 @@
 const needs = Needs {
-  climb: Blows { least: 120, wanted: 150 },
-  comeback: Blows { least: 60, wanted: 75 },
+  climb: Quota { least: 120, wanted: 150 },
+  comeback: Quota { least: 60, wanted: 75 },
 }
 
 fn notes_of(turns: [Turn]) -> List<Int> { turns.map(turn => turn.notes) }

@@ -3,7 +3,7 @@ import ./contest { Contest, Stubbornness }
 import ./form { Tempo }
 import ./phrase { Note }
 import ./rhythm
-import ./shape { Act, Stroke, percent }
+import ./shape { Chain, Stroke, percent }
 
 // Generated patterns are seldom this sparse or this full.
 pub const extremes: List<Text> = [
@@ -174,7 +174,9 @@ test "with triplets, every blow is on a step that's halved some number of times"
   }
 }
 
-fn ground_won_back(act: Act) -> Int { act.blows.sum(blow => max(blow.before - blow.after, 0)) }
+fn ground_won_back(chain: Chain) -> Int {
+  chain.blows.sum(blow => max(blow.before - blow.after, 0))
+}
 
 fn expect_stubbornness_to_tell(pattern: Str, tempo: Tempo, extra: Int, seed: Int) {
   var meeker_won = 0

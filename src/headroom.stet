@@ -37,11 +37,11 @@ pub fn allowances<E>(strikes: [Strike], check: fn() fails E) -> List<Allowance> 
     while instrument.now < end {
       check()
       more = instrument.play(strikes, min(fresh_frames, end - instrument.now))
-      slide(edit fresh.note, more.note)
-      slide(edit fresh.rest, more.rest)
+      slide(edit fresh.drone, more.drone)
+      slide(edit fresh.percussion, more.percussion)
     }
 
-    decibels = room_for(near_ear(fresh.note, strike), near_ear(fresh.rest, strike))
+    decibels = room_for(near_ear(fresh.drone, strike), near_ear(fresh.percussion, strike))
     found.push(Allowance { frame: strike.frame, decibels })
   }
 
@@ -57,14 +57,15 @@ fn near_ear(frames: [Frame], strike: Strike) -> List<F64> {
   frames.map(frame => if strike.pan < 0.0 { frame.left } else { frame.right })
 }
 
-// The note has to stay a tenth as loud as the rest, and for a glimpse one of its harmonics has to
-// stay louder than the rest is at that pitch.
-fn room_for(note: [F64], rest: [F64]) -> Decibels {
-  by_loudness = spendable(10.0 * strength(note) / strength(rest))
+// The drone has to stay a tenth as loud as the percussion, and for a glimpse one of its harmonics
+// has to stay louder than the percussion is at that pitch.
+fn room_for(drone: [F64], percussion: [F64]) -> Decibels {
+  by_loudness = spendable(10.0 * strength(drone) / strength(percussion))
   var by_pitch: Decibels = 0
   for cycle in reverse 0..=(fresh_frames - glimpse_frames) / period {
     for probe in probes {
-      lead = strength_at(note[cycle * period..], probe) / strength_at(rest[cycle * period..], probe)
+      lead = strength_at(drone[cycle * period..], probe)
+        / strength_at(percussion[cycle * period..], probe)
       by_pitch = max(by_pitch, spendable(lead))
       if by_pitch >= by_loudness { return by_loudness }
     }
@@ -73,7 +74,7 @@ fn room_for(note: [F64], rest: [F64]) -> Decibels {
   by_pitch
 }
 
-// How much the note can lose, if it's this many times as loud as it has to be.
+// How much the drone can lose, if it's this many times as loud as it has to be.
 fn spendable(lead: F64) -> Decibels {
   (20.0 * lead.log10() - spare_decibels).floor().to_int_clamped(0, most_decibels)
 }

@@ -31,13 +31,16 @@ test "one clear harmonic is enough, and so is one clear glimpse" {
 
 test "each strike is judged by its own first tenth of a second, in its nearer ear" {
   strikes = recording.strikes_of(contest.compose(each(132.0, 1000.0), 20, 5, 1))
-  note = plain.hole_alone(strikes, 20 * 44_100)
-  rest = plain.body_in_room(strikes, 20 * 44_100)
+  drone = plain.hole_alone(strikes, 20 * 44_100)
+  percussion = plain.body_in_room(strikes, 20 * 44_100)
   expect allowances(strikes, () => {}) == strikes.map(struck => {
     ear = if struck.pan < 0.0 { listening.left_ear } else { listening.right_ear }
     Allowance {
       frame: struck.frame,
-      decibels: room_for(ear(note[struck.frame..][..4500]), ear(rest[struck.frame..][..4500])),
+      decibels: room_for(
+        ear(drone[struck.frame..][..4500]),
+        ear(percussion[struck.frame..][..4500]),
+      ),
     }
   })
 }

@@ -16,19 +16,20 @@ pub type Instrument {
   // Whatever is played, the hole's note is just where a steady 98 Hz would be by now.
   claim @now >= 0 and @hole.phase == @now % 450
 
-// A stretch of sound, with the hole's note kept apart from the thuds, the clinks and their echoes.
-pub data Tracks { note: List<Frame> = [], rest: List<Frame> = [] }
+// A stretch of sound. The drone is the hole's note, and the percussion is the thuds, the clinks and
+// their echoes.
+pub data Tracks { drone: List<Frame> = [], percussion: List<Frame> = [] }
 
 pub fn Tracks.mixed(take self) -> List<Frame> {
-  for at, edit frame in @rest { frame = frame.plus(@note[at]) }
-  @rest
+  for at, edit frame in @percussion { frame = frame.plus(@drone[at]) }
+  @percussion
 }
 
 pub fn Instrument.new() -> Instrument { Instrument { body: Body(), hole: Hole(), room: Room() } }
 
 // Returns the next `count` frames. Every call has to pass the same strikes, in order of time.
 pub fn Instrument.play(edit self, strikes: [Strike], count: Size) -> Tracks {
-  claim result.note.size == count and result.rest.size == count and @now == old @now + count
+  claim result.drone.size == count and result.percussion.size == count and @now == old @now + count
 
   // The strikes land in turn, and none that's due is left out.
   claim before Instrument.hit(_, strike) {
@@ -47,17 +48,17 @@ pub fn Instrument.play(edit self, strikes: [Strike], count: Size) -> Tracks {
   }
 
   start = @now
-  var note = List.filled(count, Frame {}), rest = List.filled(count, Frame {})
+  var drone = List.filled(count, Frame {}), percussion = List.filled(count, Frame {})
   while strikes.get(@next_strike) is some(strike) and strike.frame < start + count {
     from = @now - start
     to = strike.frame - start
-    @sound(edit note[from..to], edit rest[from..to])
+    @sound(edit drone[from..to], edit percussion[from..to])
     @hit(strike)
     @next_strike += 1
   }
 
-  @sound(edit note[@now - start..], edit rest[@now - start..])
-  Tracks { note, rest }
+  @sound(edit drone[@now - start..], edit percussion[@now - start..])
+  Tracks { drone, percussion }
 }
 
 fn Instrument.hit(edit self, strike: Strike) {
@@ -72,11 +73,11 @@ fn Instrument.hit(edit self, strike: Strike) {
   @hole.hit(strike)
 }
 
-fn Instrument.sound(edit self, edit note: [Frame], edit rest: [Frame]) {
-  @body.sound(edit rest)
-  @room.sound(edit rest)
+fn Instrument.sound(edit self, edit drone: [Frame], edit percussion: [Frame]) {
+  @body.sound(edit percussion)
+  @room.sound(edit percussion)
 
   // The hole stays out of the room, whose echoes could cancel a steady note.
-  @hole.sound(edit note)
-  @now += note.size
+  @hole.sound(edit drone)
+  @now += drone.size
 }

@@ -31,12 +31,12 @@ test "the size of the blocks makes no difference" {
   for at, sample in heard(strikes, 4000) { expect sample.is_near(pieces[at], 1e-8) }
 }
 
-test "one track has just the hole's note, and the other has all the rest" {
+test "the drone is just the hole's note, and the percussion is all else" {
   strikes = [stick(100, percent), stick(900, 60 * percent)]
   var instrument = Instrument()
   tracks = instrument.play(strikes, 3000)
-  expect tracks.note == plain.hole_alone(strikes, 3000)
-  expect tracks.rest == plain.body_in_room(strikes, 3000)
+  expect tracks.drone == plain.hole_alone(strikes, 3000)
+  expect tracks.percussion == plain.body_in_room(strikes, 3000)
 }
 
 // Taking the weaker of the note's first two harmonics keeps a thud from passing for the hole.

@@ -218,16 +218,16 @@ fn drone_cut(duel: Contest, from: F64, to: F64) -> F64 {
   heard =
     bytes[44..].chunks(4).map(frame => F64(i16.wrap(frame.le16(0) else panic("it's cut off"))))
   strikes = recording.strikes_of(duel)
-  note = left_ear(plain.hole_alone(strikes, duel.frame_count))
-  rest = left_ear(plain.body_in_room(strikes, duel.frame_count))
+  drone = left_ear(plain.hole_alone(strikes, duel.frame_count))
+  percussion = left_ear(plain.body_in_room(strikes, duel.frame_count))
 
   // The last clink is far above the drone, so it gives the file's scale.
   clink = strikes[strikes.size - 1].frame
-  scale = multiple_of(tapered(heard[clink..][..22_050]), tapered(rest[clink..][..22_050]))
+  scale = multiple_of(tapered(heard[clink..][..22_050]), tapered(percussion[clink..][..22_050]))
   start = frames_in(from)
   end = frames_in(to)
-  drone = difference(heard[start..end].map(sample => sample / scale), rest[start..end])
-  -decibels(multiple_of(drone, note[start..end]))
+  hushed = difference(heard[start..end].map(sample => sample / scale), percussion[start..end])
+  -decibels(multiple_of(hushed, drone[start..end]))
 }
 
 test "a hush turns the drone down before the first blow" with scenarios {

@@ -42,7 +42,7 @@ pub fn hushed_hole(strikes: [Strike], frame_count: Int, hush: Decibels) -> List<
 }
 
 pub fn mix(strikes: [Strike], frame_count: Int, hush: Decibels) -> List<Frame> {
-  note = hushed_hole(strikes, frame_count, hush)
-  rest = body_in_room(strikes, frame_count)
-  List.filled_by(frame_count, at => note[at].plus(rest[at]))
+  drone = hushed_hole(strikes, frame_count, hush)
+  percussion = body_in_room(strikes, frame_count)
+  List.filled_by(frame_count, at => drone[at].plus(percussion[at]))
 }

@@ -99,7 +99,7 @@ fn perform<E>(
 
     start = instrument.now
     var tracks = instrument.play(strikes, min(block_size, frame_count - start))
-    if hush > 0 { fader.turn_down(edit tracks.note, allowances) }
+    if hush > 0 { fader.turn_down(edit tracks.drone, allowances) }
     var frames = tracks.mixed()
     for at, edit frame in frames { frame = frame.times(edge_fade(start + at, frame_count)) }
     listen(frames)

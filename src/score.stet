@@ -1,9 +1,7 @@
 // The drummers' blows as CSV, for following the duel or cutting pictures to it.
-import ./contest { Contest }
+import ./contest { Contest, Part }
 import ./shape { Blow, percent }
 import ./wav
-
-type Part = climb | roll | comeback
 
 // A long contest has millions of lines, so they're passed on about this many bytes at a time.
 const piece_size = 65_536
@@ -16,7 +14,7 @@ pub fn write<E>(contest: Contest, add: fn([u8]) fails E) {
 
   var piece = "seconds,part,turn,drummer,spot,force,mug\n"
   for at, blow in contest.blows() {
-    piece.add(line(part_of(contest, at), blow))
+    piece.add(line(contest.part_at(at), blow))
     if piece.size >= piece_size {
       add(piece)
       piece.clear()
@@ -24,18 +22,6 @@ pub fn write<E>(contest: Contest, add: fn([u8]) fails E) {
   }
 
   add(piece)
-}
-
-// The part that has the blow at this place in the whole duel.
-fn part_of(contest: Contest, at: Int) -> Part {
-  into_roll = at - contest.climb.blows.size
-  if into_roll < 0 {
-    :climb
-  } else if into_roll < contest.roll.blows.size {
-    :roll
-  } else {
-    :comeback
-  }
 }
 
 fn line(part: Part, blow: Blow) -> Text {

@@ -8,7 +8,7 @@ pub const percent = 10_000_000_000
 // How far the thing is from a perfect doughnut, at 0%, toward a perfect mug, at 100%.
 pub type Shape = Int where 0 <= it <= 100 * percent
 
-// A shape that leaves either drummer room for a whole act of the smallest dents.
+// A shape that leaves either drummer room for a whole chain of the smallest dents.
 pub type Landmark = Int where percent <= it <= 99 * percent
 
 pub const max_dent = percent
@@ -27,7 +27,11 @@ pub type Blow { pub readonly stroke: Stroke, pub readonly before: Shape, pub rea
   claim (@after - @before).abs() <= percent
 
 // A run of blows that takes the thing from one shape to another.
-pub type Act { pub readonly start: Shape, pub readonly end: Shape, pub readonly blows: List<Blow> }
+pub type Chain {
+  pub readonly start: Shape,
+  pub readonly end: Shape,
+  pub readonly blows: List<Blow>,
+}
   // Nothing but the blows changes the shape.
   claim is_chain(@blows, @start, @end)
 
@@ -52,7 +56,7 @@ fn Remaining.highest(self, goal: Landmark) -> Int {
 
 // Works out the dents with which the strokes take the shape from `start` to `goal`. The drummer who
 // is against that pushes back by `resistance` in an average blow, if the other can make up for it.
-pub fn strike_all(strokes: [Stroke], start: Landmark, goal: Landmark, resistance: Int) -> Act {
+pub fn strike_all(strokes: [Stroke], start: Landmark, goal: Landmark, resistance: Int) -> Chain {
   claim result.start == start and result.end == goal
   claim result.blows.size == strokes.size
   claim every at in 0..strokes.size { result.blows[at].stroke == strokes[at] }
@@ -81,11 +85,11 @@ pub fn strike_all(strokes: [Stroke], start: Landmark, goal: Landmark, resistance
     blows.push(Blow { stroke, before, after: shape })
   }
 
-  Act { start, end: shape, blows }
+  Chain { start, end: shape, blows }
 }
 
-// The tug of war in one act. The attacker is the drummer whom the goal suits. The count and the
-// strengths are for the strokes that are still to come.
+// The tug of war in one chain of blows. The attacker is the drummer whom the goal suits. The count
+// and the strengths are for the strokes that are still to come.
 type Tug {
   attacker: Drummer,
   goal: F64,

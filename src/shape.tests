@@ -5,16 +5,16 @@ fn strokes(drummer: Drummer, force: Force, count: Int) -> List<Stroke> {
 }
 
 // In hundredths of a percent.
-fn dents(act: Act) -> List<Int> {
-  act.blows.map(
+fn dents(chain: Chain) -> List<Int> {
+  chain.blows.map(
     blow => (blow.after - blow.before).mul_div(100, percent, :half_even)
       else panic("a dent is small")
   )
 }
 
 test "harder blows dent more" {
-  act = strike_all(strokes(:left, :tap, 2) + strokes(:left, :slam, 1), percent, 2 * percent, 0)
-  expect dents(act) == [25, 25, 50]
+  chain = strike_all(strokes(:left, :tap, 2) + strokes(:left, :slam, 1), percent, 2 * percent, 0)
+  expect dents(chain) == [25, 25, 50]
 }
 
 test "the attacker makes up for what the defender wins back" {
@@ -37,7 +37,7 @@ test "with no blow to spare, even ghost notes dent as much as they may" {
 
 test "a doughnut can't be beaten to the end of the scale" {
   played = strokes(:right, :slam, 5) + strokes(:left, :tap, 20)
-  act = strike_all(played, percent, 2 * percent, percent)
-  expect dents(act)[..5] == [-10, -9, -8, -7, -7]
-  expect act.end == 2 * percent
+  chain = strike_all(played, percent, 2 * percent, percent)
+  expect dents(chain)[..5] == [-10, -9, -8, -7, -7]
+  expect chain.end == 2 * percent
 }
