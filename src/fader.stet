@@ -1,5 +1,6 @@
 // A hand on the volume of the drone, which is the hole's note. It keeps the drone down by the whole
 // hush, and lets it up for a moment when a strike would drown it.
+import ./hole
 import ./wav { Frame }
 
 pub const most_decibels = 20
@@ -10,8 +11,8 @@ pub type Decibels = Int where 0 <= it <= most_decibels
 // A strike's frame, and how far the drone may be turned down while that strike is fresh.
 pub data Allowance { frame: Int, decibels: Decibels }
 
-// How long a strike is fresh: ten cycles of the note, or just over a tenth of a second.
-pub const fresh_frames = 4500
+// How long a strike is fresh, which is just over a tenth of a second.
+pub const fresh_frames = 10 * hole.period
 
 // The fader moves in notches, which are too fine to click. It sinks by one each frame, and so is
 // all the way down within a quarter of a second of a strike. It rises faster, under the impact.
@@ -27,7 +28,7 @@ pub type Fader {
   pub readonly hush: Decibels,
   notches: Int,
   // For each number of decibels, the frame at which the strikes that allow just that many go stale.
-  held_until: [Int; 21] = [0; 21],
+  held_until: [Int; most_decibels + 1] = [0; most_decibels + 1],
   now: Int = 0,
   next_allowance: Int = 0,
   // When the latest strike came. Until there's one, that's long ago.
@@ -90,13 +91,15 @@ fn Fader.allowed(self) -> Decibels {
 }
 
 // Over the same strikes, a higher hush starts out no louder, and so by this it stays no louder.
-pub fn higher_hush_stays_quieter(edit lighter: Fader, edit deeper: Fader) -> Bool {
+pub proof fn higher_hush_stays_quieter(lighter: Fader, deeper: Fader) {
   require lighter.held_until == deeper.held_until and lighter.now == deeper.now
   require lighter.hush <= deeper.hush and lighter.notches <= deeper.notches
 
-  claim result
+  claim lighter.advanced().notches <= deeper.advanced().notches
+}
 
-  lighter.advance()
-  deeper.advance()
-  lighter.notches <= deeper.notches
+// This is for the proof above, since a claim can't call a method that edits.
+fn Fader.advanced(take self) -> Fader {
+  @advance()
+  self
 }
