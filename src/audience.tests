@@ -1,4 +1,5 @@
 // Listens to whole contests, strike by strike, in the ear that each strike is nearer to.
+import ./composing { contest_of }
 import ./contest
 import ./fader { Decibels }
 import ./grooves
@@ -75,7 +76,7 @@ test "thuds that leave no gap don't drown the hole's note" {
 
 test "the hole's note stands out over any rhythm, from one note to sixteen accents" {
   set_time_limit(120s)
-  duel = grooves.contest_of(each(grooves.extremes), each(148.0, 1000.0), 0, 5, 1)
+  duel = contest_of(each(148.0, 1000.0), 0, pattern: each(grooves.extremes))
   expect drowning_strikes(recording.strikes_of(duel), hush: each(0, 20)) == []
 }
 

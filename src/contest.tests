@@ -1,10 +1,5 @@
 // These tests work from the blows alone, as a listener would, and not from the plan behind them.
-
-type ExtraSeconds = Int where 0 <= it <= 200
-
-fn contest_of(tempo: Tempo, extra: ExtraSeconds, stubbornness: Stubbornness, seed: Int) -> Contest {
-  compose(tempo, form.shortest_seconds(tempo) + extra, stubbornness, seed)
-}
+import ./composing { ExtraSeconds, Heard, contest_of, copies_and_tops, heard_from }
 
 // The runs of strokes that one drummer plays before the other answers.
 fn phrases_of(contest: Contest) -> List<List<Stroke>> {
@@ -17,26 +12,21 @@ fn phrases_of(contest: Contest) -> List<List<Stroke>> {
   phrases
 }
 
-// Whether `whole` has every stroke of `piece`, on the same spot and as long after its start. Times
-// are rounded to frames, so they can be a frame or two apart.
-fn has_all(whole: [Stroke], piece: [Stroke]) -> Bool {
-  piece.all(wanted => whole.any(stroke => {
-    lag = (stroke.frame - whole[0].frame) - (wanted.frame - piece[0].frame)
-    lag.abs() <= 2 and stroke.note.spot == wanted.note.spot
-  }))
+// Without a rhythm, every phrase has a note on its first beat.
+fn heard_on_the_beat(strokes: [Stroke], tempo: Tempo) -> List<Heard> {
+  beats = F64(strokes[0].frame - 22_050) / 44_100.0 * tempo / 60.0
+  heard = heard_from(beats.round(), tempo, strokes)
+  expect heard[0].delay.is_near(0.0, 0.51)
+  heard
 }
 
-fn copies_and_tops(answer: [Stroke], call: [Stroke]) -> Bool {
-  is_busier = answer.size > call.size and has_all(answer, call)
-  is_harder = answer.all(new => call.all(was => new.note.force.strength > was.note.force.strength))
-  is_busier or (is_harder and has_all(call, answer))
-}
-
-fn expect_a_fair_fight(contest: Contest) {
+fn expect_a_fair_fight(tempo: Tempo, contest: Contest) {
   phrases = phrases_of(contest)
   expect phrases.size >= 7
   expect phrases[0][0].drummer == :left and phrases[phrases.size - 1][0].drummer == :left
-  for at in 1..phrases.size { expect copies_and_tops(phrases[at], phrases[at - 1]) }
+
+  heard = phrases.map(strokes => heard_on_the_beat(strokes, tempo))
+  for at in 1..heard.size { expect copies_and_tops(heard[at], heard[at - 1]) }
 
   blows = contest.blows()
   for at in 1..blows.size {
@@ -53,19 +43,19 @@ test "each phrase copies and tops the last" (
   stubbornness: Stubbornness,
   seed: Int,
 ) {
-  expect_a_fair_fight(contest_of(tempo, extra, stubbornness, seed))
+  expect_a_fair_fight(tempo, contest_of(tempo, extra, stubbornness, seed))
 }
 
 test "the tightest contests have enough blows" {
   tempo = each(1.0, 40.0, 60.0, 100.0, 105.0, 132.0, 300.0, 1000.0)
   stubbornness = each(0, 5, 10)
   for extra in 0..16 {
-    expect_a_fair_fight(contest_of(tempo, extra, stubbornness, 1))
+    expect_a_fair_fight(tempo, contest_of(tempo, extra, stubbornness))
   }
 }
 
 test "the roll is the right drummer's, and has no gaps" (tempo: Tempo, extra: ExtraSeconds) {
-  roll = contest_of(tempo, extra, 5, 1).roll.blows
+  roll = contest_of(tempo, extra).roll.blows
   expect roll.all(blow => blow.stroke.drummer is :right)
   for at in 1..roll.size {
     expect roll[at].stroke.frame - roll[at - 1].stroke.frame <= 44_100 / 14 + 1
@@ -128,7 +118,7 @@ test "in the tightest contests, no blow is just a token" {
   (tempo, least) = each((1.0, percent / 250), (60.0, percent / 100), (105.0, percent / 100))
   stubbornness = each(0, 5, 10)
   for extra in 0..50 {
-    expect smallest_dent(contest_of(tempo, extra, stubbornness, 1)) >= least
+    expect smallest_dent(contest_of(tempo, extra, stubbornness)) >= least
   }
 }
 
@@ -147,8 +137,7 @@ test "the stubbornness changes the dents, and not the phrases" (
   extra: ExtraSeconds,
   stubbornness: Stubbornness,
 ) {
-  expect phrases_of(contest_of(tempo, extra, stubbornness, 1))
-    == phrases_of(contest_of(tempo, extra, 5, 1))
+  expect phrases_of(contest_of(tempo, extra, stubbornness)) == phrases_of(contest_of(tempo, extra))
 }
 
 test "at the usual tempo, half a minute needs nothing quicker than thirty-second notes" {
@@ -163,7 +152,7 @@ test "turns last four beats before the roll and two after it, and the roll 6 to 
   extra: ExtraSeconds,
   stubbornness: Stubbornness,
 ) {
-  duel = contest_of(tempo, extra, stubbornness, 1)
+  duel = contest_of(tempo, extra, stubbornness)
   roll_start = duel.roll.blows[0].stroke.frame
   starts = phrases_of(duel).map(strokes => strokes[0].frame)
   for at in 1..starts.size {
@@ -177,7 +166,7 @@ test "turns last four beats before the roll and two after it, and the roll 6 to 
 }
 
 test "a new motif is slammed out at least every seventh turn" (extra: ExtraSeconds, seed: Int) {
-  duel = contest_of(132.0, extra, 5, seed)
+  duel = contest_of(132.0, extra, seed: seed)
   var motif_turns = 0
   for strokes in phrases_of(duel) {
     // The roll is no turn.

@@ -1,8 +1,8 @@
 // Contests over a given rhythm. These tests work from the pattern's text and the blows alone.
+import ./composing { ExtraSeconds, Heard, contest_of, copies_and_tops, has_all, heard_from }
 import ./contest { Contest, Stubbornness }
 import ./form { Tempo }
 import ./phrase { Note }
-import ./rhythm
 import ./shape { Chain, Stroke, percent }
 
 // Generated patterns are seldom this sparse or this full.
@@ -31,22 +31,6 @@ pub fn Sketch.pattern(self) -> Text {
   pattern
 }
 
-type ExtraSeconds = Int where 0 <= it <= 120
-
-pub fn contest_of(
-  pattern: Str,
-  tempo: Tempo,
-  extra: Int,
-  stubbornness: Stubbornness,
-  seed: Int,
-) -> Contest {
-  bar = rhythm.parse(pattern)
-  contest.compose(tempo, form.shortest_seconds(tempo, bar) + extra, stubbornness, seed, bar)
-}
-
-// A note, and how many frames into its turn it comes.
-data Heard { delay: F64, note: Note }
-
 // The pattern's notes in its first beats.
 fn notes_in(pattern: Str, beats: Int, beat: F64) -> List<Heard> {
   steps = pattern.replace(" ", "")
@@ -66,20 +50,6 @@ fn notes_in(pattern: Str, beats: Int, beat: F64) -> List<Heard> {
   }
 
   notes
-}
-
-// Times are rounded to frames.
-fn Heard.echoes(self, other: Heard) -> Bool {
-  @delay.is_near(other.delay, 1.01) and @note.spot == other.note.spot
-}
-
-fn has_all(whole: [Heard], piece: [Heard]) -> Bool {
-  piece.all(wanted => whole.any(heard => heard.echoes(wanted)))
-}
-
-fn copies_and_tops(answer: [Heard], call: [Heard]) -> Bool {
-  is_harder = answer.all(new => call.all(was => new.note.force.strength > was.note.force.strength))
-  (answer.size > call.size and has_all(answer, call)) or (is_harder and has_all(call, answer))
 }
 
 // Returns whether the phrase is bare.
@@ -116,10 +86,7 @@ fn expect_a_duel_over(pattern: Str, tempo: Tempo, duel: Contest) {
   var call = List<Heard>(), since_bare = 0
   for at, turn in turns {
     beats = if at <= roll { F64(4 * at) } else { slam_beat - F64(2 * (closing - at)) }
-    played = turn.map(stroke => Heard {
-      delay: F64(stroke.frame - 22_050) - beats * beat,
-      note: stroke.note,
-    })
+    played = heard_from(beats, tempo, turn)
 
     since_bare += 1
     if at != roll and at != closing {
@@ -145,14 +112,14 @@ test "my rhythm is in every traded phrase, and each tops the last" (
   seed: Int,
 ) {
   pattern = sketch.pattern()
-  expect_a_duel_over(pattern, tempo, contest_of(pattern, tempo, extra, stubbornness, seed))
+  expect_a_duel_over(pattern, tempo, contest_of(tempo, extra, stubbornness, seed, pattern))
 }
 
 test "so it is in the tightest contests, from one note to sixteen accents" {
   pattern = each(extremes)
   tempo = each(1.0, 60.0, 148.0, 300.0, 1000.0)
   for extra in 0..16 {
-    expect_a_duel_over(pattern, tempo, contest_of(pattern, tempo, extra, 10, 1))
+    expect_a_duel_over(pattern, tempo, contest_of(tempo, extra, 10, 1, pattern))
   }
 }
 
@@ -161,7 +128,7 @@ test "with triplets, every blow is on a step that's halved some number of times"
   tempo: Tempo,
   extra: ExtraSeconds,
 ) {
-  duel = contest_of(Sketch { ..sketch, is_triplets: true }.pattern(), tempo, extra, 5, 1)
+  duel = contest_of(tempo, extra, pattern: Sketch { ..sketch, is_triplets: true }.pattern())
 
   // Any time is near a fine enough grid, so this one is as coarse as the roll allows.
   gap = F64(duel.roll.blows[1].stroke.frame - duel.roll.blows[0].stroke.frame)
@@ -178,10 +145,10 @@ fn ground_won_back(chain: Chain) -> Int {
   chain.blows.sum(blow => max(blow.before - blow.after, 0))
 }
 
-fn expect_stubbornness_to_tell(pattern: Str, tempo: Tempo, extra: Int, seed: Int) {
+fn expect_stubbornness_to_tell(pattern: Str, tempo: Tempo, extra: ExtraSeconds, seed: Int) {
   var meeker_won = 0
   for stubbornness in 0..=10 {
-    duel = contest_of(pattern, tempo, extra, stubbornness, seed)
+    duel = contest_of(tempo, extra, stubbornness, seed, pattern)
     expect duel.roll.start == (90 - stubbornness) * percent
     expect duel.comeback.end == 98 * percent - stubbornness * 27 * percent / 10
 
@@ -210,7 +177,7 @@ test "so it does in the tightest contests, from one note to sixteen accents" {
 }
 
 fn strokes_of(pattern: Str, stubbornness: Stubbornness, seed: Int) -> List<Stroke> {
-  contest_of(pattern, 132.0, 20, stubbornness, seed).blows().map(blow => blow.stroke)
+  contest_of(132.0, 20, stubbornness, seed, pattern).blows().map(blow => blow.stroke)
 }
 
 test "the seed chooses the added notes, and the stubbornness doesn't" {

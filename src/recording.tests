@@ -1,4 +1,5 @@
-import ./form
+import ./composing { ExtraSeconds, contest_of }
+import ./form { Tempo }
 import ./plain
 
 fn recorded(strikes: [Strike], frame_count: FrameCount, hush: Decibels = 0) -> List<u8> {
@@ -30,15 +31,15 @@ test "the file starts and ends in silence" {
   expect samples[..2] == [0, 0] and samples.last_items(2) == [0, 0]
 }
 
-test "every strike is in order, and inside the file" (tempo: form.Tempo, extra_seconds: u8) {
-  duel = contest.compose(tempo, form.shortest_seconds(tempo) + extra_seconds, 5, 1)
+test "every strike is in order, and inside the file" (tempo: Tempo, extra: ExtraSeconds) {
+  duel = contest_of(tempo, extra)
   frames = strikes_of(duel).map(each_strike => each_strike.frame)
   expect frames.is_sorted()
   expect frames[0] >= fade_frames and frames[frames.size - 1] < duel.frame_count - fade_frames
 }
 
-test "the teaspoon's lap fills the time after the drumming" (tempo: form.Tempo, extra_seconds: u8) {
-  duel = contest.compose(tempo, form.shortest_seconds(tempo) + extra_seconds, 5, 1)
+test "the teaspoon's lap fills the time after the drumming" (tempo: Tempo, extra: ExtraSeconds) {
+  duel = contest_of(tempo, extra)
   taps = strikes_of(duel).filter(tap => tap.beater is :teaspoon)
   expect 0 < taps[0].frame - duel.lap_start < 44_100 / 2
   expect taps.last()?.frame == duel.frame_count - 44_100

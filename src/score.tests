@@ -1,3 +1,4 @@
+import ./composing { ExtraSeconds, contest_of }
 import ./form { Tempo }
 import ./recording
 
@@ -53,10 +54,12 @@ fn expect_the_score_to_be_heard(duel: Contest) {
   }
 }
 
-test "the score lists just the strikes of the sticks" (tempo: Tempo, extra: u8, seed: Int) {
-  expect_the_score_to_be_heard(
-    contest.compose(tempo, form.shortest_seconds(tempo) + extra, 5, seed)
-  )
+test "the score lists just the strikes of the sticks" (
+  tempo: Tempo,
+  extra: ExtraSeconds,
+  seed: Int,
+) {
+  expect_the_score_to_be_heard(contest_of(tempo, extra, seed: seed))
 }
 
 test "a score of many pieces loses no line" {
@@ -65,9 +68,9 @@ test "a score of many pieces loses no line" {
 
 test "a turn ends when the other drummer plays, and the closing slam has its own" (
   tempo: Tempo,
-  extra: u8,
+  extra: ExtraSeconds,
 ) {
-  rows = rows_of(contest.compose(tempo, form.shortest_seconds(tempo) + extra, 5, 1))
+  rows = rows_of(contest_of(tempo, extra))
   var turn = 1
   for at, row in rows {
     if at > 0 and (row[3] != rows[at - 1][3] or at == rows.size - 1) { turn += 1 }
