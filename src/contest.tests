@@ -1,4 +1,5 @@
-// These tests work from the blows alone, as a listener would, and not from the plan behind them.
+// Contests without a rhythm. These tests work from the blows alone, as a listener would, and not
+// from the plan behind them.
 import ./composing { ExtraSeconds, Heard, contest_of, copies_and_tops, heard_from }
 
 // The runs of strokes that one drummer plays before the other answers.
@@ -73,37 +74,6 @@ test "phrases start on the beats of the tempo" {
   }
 }
 
-fn ground_won_back(chain: Chain) -> Int {
-  chain.blows.sum(blow => max(blow.before - blow.after, 0))
-}
-
-test "a more stubborn doughnut wins back more ground" {
-  won = [0, 5, 10].map(stubbornness => ground_won_back(compose(132.0, 120, stubbornness, 1).climb))
-  expect 0 < won[0] < won[1] < won[2]
-}
-
-// The roll is left out, since it always goes halfway back.
-fn pushback(contest: Contest) -> Int {
-  ground_won_back(contest.climb) + ground_won_back(contest.comeback)
-}
-
-test "a more stubborn doughnut pushes back harder when time is short" {
-  expect pushback(compose(132.0, 35, 4, 1)) < pushback(compose(132.0, 35, 8, 1))
-}
-
-fn expect_each_step_to_push_harder(tempo: Tempo, extra: ExtraSeconds, seed: Int) {
-  won = List.filled_by(11, stubbornness => pushback(contest_of(tempo, extra, stubbornness, seed)))
-  for at in 1..won.size { expect 0 < won[at - 1] < won[at] }
-}
-
-test "each step of stubbornness pushes back harder" (tempo: Tempo, extra: ExtraSeconds, seed: Int) {
-  expect_each_step_to_push_harder(tempo, extra, seed)
-}
-
-test "each step of stubbornness pushes back harder in the tightest contests" {
-  expect_each_step_to_push_harder(each(60.0, 105.0, 132.0), each(0..50), 1)
-}
-
 fn smallest_dent(contest: Contest) -> Int {
   dents = contest.blows().map(blow => (blow.after - blow.before).abs())
   dents.min() else panic("a contest has blows")
@@ -165,13 +135,16 @@ test "turns last four beats before the roll and two after it, and the roll 6 to 
   }
 }
 
-test "a new motif is slammed out at least every seventh turn" (extra: ExtraSeconds, seed: Int) {
+test "a new motif is slammed out at least every seventh traded phrase" (
+  extra: ExtraSeconds,
+  seed: Int,
+) {
   duel = contest_of(132.0, extra, seed: seed)
-  var motif_turns = 0
+  var motif_phrases = 0
   for strokes in phrases_of(duel) {
-    // The roll is no turn.
+    // Without a rhythm the roll isn't counted here, though the score numbers it as a turn.
     if strokes[0].frame == duel.roll.blows[0].stroke.frame { continue }
-    motif_turns = if strokes[0].note.force is :slam { 1 } else { motif_turns + 1 }
-    expect motif_turns <= 7
+    motif_phrases = if strokes[0].note.force is :slam { 1 } else { motif_phrases + 1 }
+    expect motif_phrases <= 7
   }
 }

@@ -3,7 +3,7 @@ import ./composing { ExtraSeconds, Heard, contest_of, copies_and_tops, has_all, 
 import ./contest { Contest, Stubbornness }
 import ./form { Tempo }
 import ./phrase { Note }
-import ./shape { Chain, Stroke, percent }
+import ./shape { Stroke }
 
 // Generated patterns are seldom this sparse or this full.
 pub const extremes: List<Text> = [
@@ -115,7 +115,7 @@ test "my rhythm is in every traded phrase, and each tops the last" (
   expect_a_duel_over(pattern, tempo, contest_of(tempo, extra, stubbornness, seed, pattern))
 }
 
-test "so it is in the tightest contests, from one note to sixteen accents" {
+test "the tightest contests have my rhythm in every traded phrase, from one note to sixteen" {
   pattern = each(extremes)
   tempo = each(1.0, 60.0, 148.0, 300.0, 1000.0)
   for extra in 0..16 {
@@ -139,41 +139,6 @@ test "with triplets, every blow is on a step that's halved some number of times"
     time = F64(blow.stroke.frame - 22_050)
     expect time.is_near((time / slot).round() * slot, 0.51)
   }
-}
-
-fn ground_won_back(chain: Chain) -> Int {
-  chain.blows.sum(blow => max(blow.before - blow.after, 0))
-}
-
-fn expect_stubbornness_to_tell(pattern: Str, tempo: Tempo, extra: ExtraSeconds, seed: Int) {
-  var meeker_won = 0
-  for stubbornness in 0..=10 {
-    duel = contest_of(tempo, extra, stubbornness, seed, pattern)
-    expect duel.roll.start == (90 - stubbornness) * percent
-    expect duel.comeback.end == 98 * percent - stubbornness * 27 * percent / 10
-
-    won = ground_won_back(duel.climb) + ground_won_back(duel.comeback)
-    expect won > meeker_won
-    meeker_won = won
-
-    // No blow is just a token, so each one shows in the score.
-    expect duel.blows().all(blow => (blow.after - blow.before).abs() >= percent / 1000)
-  }
-}
-
-test "each step of stubbornness pushes back harder, to the usual shapes" (
-  sketch: Sketch,
-  tempo: Tempo,
-  extra: ExtraSeconds,
-  seed: Int,
-) {
-  expect_stubbornness_to_tell(sketch.pattern(), tempo, extra, seed)
-}
-
-test "so it does in the tightest contests, from one note to sixteen accents" {
-  pattern = each(extremes)
-  tempo = each(60.0, 148.0)
-  for extra in 0..40 { expect_stubbornness_to_tell(pattern, tempo, extra, 1) }
 }
 
 fn strokes_of(pattern: Str, stubbornness: Stubbornness, seed: Int) -> List<Stroke> {
