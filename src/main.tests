@@ -5,6 +5,7 @@ import server/scenarios {
 }
 import sim
 import unix { SignalKind }
+import ./gathering { Row, rows_in, score_of, sound_of }
 import ./listening { decibels, difference, left_ear, multiple_of, tapered }
 import ./plain
 import ./wav { frames_in }
@@ -47,23 +48,11 @@ test "a file that can't be written is reported" with scenarios {
   })
 }
 
-fn file_of(tempo: Tempo, seconds: Seconds, stubbornness: Stubbornness, seed: Int) -> List<u8> {
-  duel = contest.compose(tempo, seconds, stubbornness, seed)
-  var bytes = List<u8>()
-  recording.write(
-    recording.strikes_of(duel),
-    duel.frame_count,
-    0,
-    () => {},
-    piece => bytes.extend(piece),
-  )
-  bytes
-}
-
 test "the file and the commentary are those of the contest that was asked for" with scenarios {
   (tempo, seconds, stubbornness, seed) = each((132.5, 21, 0, 7), (999.0, 20, 10, -1_234_567))
-  expected = file_of(tempo, seconds, stubbornness, seed)
-  described = commentary.describe(contest.compose(tempo, seconds, stubbornness, seed))
+  duel = contest.compose(tempo, seconds, stubbornness, seed)
+  expected = sound_of(duel)
+  described = commentary.describe(duel)
   with_tool(() => {
     outcome = run_command("-t {tempo} -l {seconds} -s {stubbornness} --seed {seed} -o asked.wav")
     expect outcome == CommandResult { exit_code: 0, stderr: "{described}\n" }
@@ -71,15 +60,9 @@ test "the file and the commentary are those of the contest that was asked for" w
   })
 }
 
-fn score_of(duel: Contest) -> Text {
-  var bytes = List<u8>()
-  score.write(duel, piece => bytes.extend(piece))
-  bytes.into_text() else panic("a score is text")
-}
-
 test "a score is saved or printed, and the sound and the commentary stay the same" with scenarios {
   duel = contest.compose(132.0, 20, 5, 3)
-  expected = file_of(132.0, 20, 5, 3)
+  expected = sound_of(duel)
   stderr = "{commentary.describe(duel)}\n"
   with_tool(() => {
     expect run_command("-l 20 --seed 3 --score score.csv") == CommandResult { stderr }
@@ -117,20 +100,19 @@ test "a bad name for the score or the sound leaves both files as they were" with
   })
 }
 
-// Runs the command, and returns the score's lines after the first, each without its last cell, and
-// the last line's mug.
-fn scored(arguments: Str, verdict: Str) -> (List<Text>, Text) {
+// Runs the command with a score, and returns its rows.
+fn run_with_score(arguments: Str, verdict: Str) -> List<Row> {
   outcome = run_command("{arguments} --score score.csv")
   expect outcome.exit_code == 0 and outcome.stdout == "" and outcome.stderr.contains(verdict)
-  text = read_file("score.csv") else panic("there's no score")
-  lines = text.lines()[1..].map(line => "{line.cut_last(',').0}")
-  (lines, "{text.trim().cut_last(',').1 else ""}")
+  rows_in(read_file("score.csv") else panic("there's no score"))
 }
+
+fn in_turn(turn: Int, rows: [Row]) -> List<Row> { rows.filter(row => row.turn == "{turn}") }
 
 test "the left drummer opens with my bar, and the right one answers with it" with scenarios {
   with_tool(() => {
-    (lines, mug) = scored("--rhythm 'B..s ..B. ..r. S...' -t 120 -l 30", "wins")
-    expect lines.filter(line => line.contains(",1,")) == [
+    rows = run_with_score("--rhythm 'B..s ..B. ..r. S...' -t 120 -l 30", "wins")
+    expect in_turn(1, rows).map(row => row.without_mug()) == [
       "0.500,climb,1,left,belly,accent",
       "0.875,climb,1,left,side,tap",
       "1.250,climb,1,left,belly,accent",
@@ -145,31 +127,32 @@ test "the left drummer opens with my bar, and the right one answers with it" wit
       "3.750,climb,2,right,rim,tap",
       "4.000,climb,2,right,side,accent",
     ] {
-      expect lines.has(echo)
+      expect rows.any(row => row.without_mug() == echo)
     }
 
-    expect lines[lines.size - 1].ends_with(",left,belly,slam") and mug == "84.500"
+    last = rows[rows.size - 1]
+    expect last.without_mug().ends_with(",left,belly,slam") and last.mug == "84.500"
   })
 }
 
 test "triplets fit the shortest contest, against the most stubborn doughnut" with scenarios {
   with_tool(() => {
-    (lines, mug) = scored("--rhythm 'B.s|.sr|.s.|s.r' -t 100 -l 28 -s 10", "crumb")
-    expect lines.filter(line => line.contains(",1,")).map(line => "{line[..5]}")
+    rows = run_with_score("--rhythm 'B.s|.sr|.s.|s.r' -t 100 -l 28 -s 10", "crumb")
+    expect in_turn(1, rows).map(row => row.seconds)
       == ["0.500", "0.900", "1.300", "1.500", "1.900", "2.300", "2.700"]
-    expect mug == "71.000"
+    expect rows.last()?.mug == "71.000"
   })
 }
 
 test "one late note is enough of a rhythm" with scenarios {
   with_tool(() => {
-    (lines, mug) = scored("--rhythm .......r........ -t 148 -l 20 -s 0", "easily")
-    expect lines.filter(line => line.contains(",1,")) == ["1.209,climb,1,left,rim,tap"]
+    rows = run_with_score("--rhythm .......r........ -t 148 -l 20 -s 0", "easily")
+    expect in_turn(1, rows).map(row => row.without_mug()) == ["1.209,climb,1,left,rim,tap"]
 
-    after_roll = lines.filter(line => line.contains(",comeback,7,"))
-    expect lines.first_where(line => line.contains("comeback")) == after_roll[0]
-    expect after_roll.size == 1 and after_roll[0].ends_with(",rim,slam")
-    expect mug == "98.000"
+    after_roll = in_turn(7, rows)
+    expect rows.first_where(row => row.part == "comeback") == after_roll[0]
+    expect after_roll.size == 1 and after_roll[0].spot == "rim" and after_roll[0].force == "slam"
+    expect rows.last()?.mug == "98.000"
   })
 }
 
@@ -204,7 +187,7 @@ test "a bad rhythm, or too little room for one, is refused with the reason" with
 }
 
 test "a hush of 0 is today's sound" with scenarios {
-  expected = file_of(132.0, 20, 5, 1)
+  expected = sound_of(contest.compose(132.0, 20, 5, 1))
   with_tool(() => {
     outcome = run_command("--hush 0 -l 20")
     expect outcome.exit_code == 0 and outcome.stdout == "" and outcome.stderr.contains("wins")
@@ -246,8 +229,8 @@ test "a hush turns the drone down in a slow groove's rests, and leaves the score
   groove = "B... .... S... ...."
   duel = contest.compose(60.0, 90, 10, 1, rhythm.parse(groove))
   with_tool(() => {
-    (lines, _) = scored("--hush 3 --rhythm '{groove}' -t 60 -l 90 -s 10", "crumb")
-    expect lines[0].starts_with("0.500,") and lines[1].starts_with("2.500,")
+    rows = run_with_score("--hush 3 --rhythm '{groove}' -t 60 -l 90 -s 10", "crumb")
+    expect rows[0].seconds == "0.500" and rows[1].seconds == "2.500"
     expect read_file("score.csv") == score_of(duel)
     expect drone_cut(duel, 0.75, 2.5).is_near(3.0, 0.05)
   })
@@ -308,8 +291,9 @@ test "a stop at any step of saving leaves both files old or both new" with scena
   sim.set_max_delay(0ms)
   signal: SignalKind = each(:int, :term, :hup)
   delay = each(100ms, 400ms, 700ms, 1000ms)
-  new_sound = file_of(132.0, 20, 5, 1)
-  new_score = score_of(contest.compose(132.0, 20, 5, 1))
+  duel = contest.compose(132.0, 20, 5, 1)
+  new_sound = sound_of(duel)
+  new_score = score_of(duel)
   with_tool(() => {
     write_old_files()
     set_disk_fault(:slow(300ms))
@@ -332,7 +316,7 @@ test "a stop at any step of saving leaves both files old or both new" with scena
 // A save syncs its file and then its folder, so the first two syncs are the sound's.
 test "only a failure after the sound is saved says that the sound was saved" with scenarios {
   good_syncs = each(0..4)
-  new_sound = file_of(132.0, 20, 5, 1)
+  new_sound = sound_of(contest.compose(132.0, 20, 5, 1))
   with_tool(() => {
     write_old_files()
     set_disk_fault(:error_after(good_syncs))
@@ -355,19 +339,18 @@ test "the help says that - is standard output, and never mentions input" with sc
 
 test "without a rhythm, the roll can make it eight turns from motif to motif" with scenarios {
   with_tool(() => {
-    (lines, _) = scored("-l 30", "369")
-    roll = lines.filter(line => line.contains(",roll,"))
-    expect roll.size > 0 and roll == lines.filter(line => line.contains(",8,"))
-    motif = lines.filter(line => line.contains(",9,"))
-    expect motif.size > 0 and motif.all(line => line.ends_with(",slam"))
+    rows = run_with_score("-l 30", "369")
+    roll = rows.filter(row => row.part == "roll")
+    expect roll.size > 0 and roll == in_turn(8, rows)
+    motif = in_turn(9, rows)
+    expect motif.size > 0 and motif.all(row => row.force == "slam")
   })
 }
 
 test "the answer under the roll's ring is still the left drummer's" with scenarios {
   with_tool(() => {
-    _ = scored("-t 94.4 -l 29 -s 7 --seed 956360 --rhythm 'S... .... .... ....'", "452")
-    text = read_file("score.csv") else panic("there's no score")
-    expect text.lines().filter(line => line.contains(",7,"))
+    rows = run_with_score("-t 94.4 -l 29 -s 7 --seed 956360 --rhythm 'S... .... .... ....'", "452")
+    expect in_turn(7, rows).map(row => "{row.without_mug()},{row.mug}")
       == ["17.025,comeback,7,left,side,slam,43.000"]
   })
 }

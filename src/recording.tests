@@ -1,12 +1,7 @@
 import ./composing { ExtraSeconds, contest_of }
 import ./form { Tempo }
+import ./gathering { recorded }
 import ./plain
-
-fn recorded(strikes: [Strike], frame_count: FrameCount, hush: Decibels = 0) -> List<u8> {
-  var bytes = List<u8>()
-  write(strikes, frame_count, hush, () => {}, piece => bytes.extend(piece))
-  bytes
-}
 
 fn samples_of(bytes: [u8]) -> List<Int> {
   bytes[44..].chunks(2).map(pair => Int(i16.wrap(pair.le16(0) else panic("a sample is cut off"))))
