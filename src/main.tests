@@ -26,6 +26,22 @@ test "the command saves a WAV of the length that was asked for" with scenarios {
   })
 }
 
+test "README.md's first two examples each write just their own file" with scenarios {
+  set_time_limit(120s)
+  (arguments, verdict, file, size) = each(
+    ("", "648", "duel.wav", 13_230_044),
+    ("--tempo 160 --length 45 --stubbornness 10 --out close.wav", "crumb", "close.wav", 7_938_044),
+  )
+
+  with_tool(() => {
+    write_file("duel.wav", "old")
+    outcome = run_command(arguments)
+    expect outcome.exit_code == 0 and outcome.stdout == "" and outcome.stderr.contains(verdict)
+    expect read_file_bytes("{file}")?.size == size
+    if file != "duel.wav" { expect read_file("duel.wav") == "old" }
+  })
+}
+
 test "the file and the commentary are those of the contest that was asked for" with scenarios {
   (tempo, seconds, stubbornness, seed) = each((132.5, 21, 0, 7), (999.0, 20, 10, -1_234_567))
   duel = contest.compose(tempo, seconds, stubbornness, seed)
@@ -35,6 +51,29 @@ test "the file and the commentary are those of the contest that was asked for" w
     outcome = run_command("-t {tempo} -l {seconds} -s {stubbornness} --seed {seed} -o asked.wav")
     expect outcome == CommandResult { exit_code: 0, stderr: "{described}\n" }
     expect read_file_bytes("asked.wav") == expected
+  })
+}
+
+const help = """
+  usage: duel [options]
+  Writes a drumming duel, Doughnut Versus Mug, as a WAV file.
+    -t, --tempo BPM       beats per minute (1 to 1000) (132 by default)
+    -l, --length SECONDS  how long the file lasts (20 to 24347) (75 by default)
+    -s, --stubbornness N  how hard the doughnut resists (0 to 10) (5 by default)
+    --seed N              another number gives other rhythms (1 by default)
+    --rhythm PATTERN      a bar to fight over, as in "B..s ..B. ..r. S...", of 16 steps, or 12 for
+                          triplets: . is a rest, b, s or r a tap on the belly, side or rim, and B, S
+                          or R an accent. Spaces and | are ignored, and the first half needs a note
+    --hush DB             how many decibels to turn the low drone down. Under a strike it may come
+                          down less, so that its note can still be heard (0 to 20) (0 by default)
+    -o, --out FILE        where to write it, if not duel.wav (- for standard output)
+    --score FILE          where to save the blows too, as CSV (- for standard output)
+    -h, --help
+  """
+
+test "the help lists every option" with scenarios {
+  with_tool(() => {
+    expect run_command("--help") == CommandResult { stdout: "{help}\n" }
   })
 }
 
@@ -56,8 +95,19 @@ test "a setting that's out of range is refused" with scenarios {
   })
 }
 
-test "a hush that isn't a whole number from 0 to 20 is refused by name, with no file"
-    with scenarios {
+test "a refusal says what was wrong, and leaves the old file" with scenarios {
+  (arguments, reason) =
+    each(("-t 1 -l 1504", "1505"), ("-s 11", "--stubbornness"), ("--score ./duel.wav", "same"))
+
+  with_tool(() => {
+    write_file("duel.wav", "old")
+    outcome = run_command(arguments)
+    expect outcome.exit_code == 2 and outcome.stdout == "" and outcome.stderr.contains(reason)
+    expect read_file("duel.wav") == "old"
+  })
+}
+
+test "a hush that isn't a whole number from 0 to 20 is refused by name" with scenarios {
   arguments = each("--hush 21", "--hush=-3", "--hush -3", "--hush 1.5", "--hush ''", "--hush")
   with_tool(() => {
     outcome = run_command("--score score.csv {arguments}")

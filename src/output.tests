@@ -54,6 +54,16 @@ test "a bad name for the score or the sound leaves both files as they were" with
   })
 }
 
+test "a folder for the score leaves the old sound, and what's in the folder" with scenarios {
+  with_tool(() => {
+    write_old_files()
+    write_file("scores/a.csv", "old")
+    outcome = run_command("-l 20 -o i.wav --score scores")
+    expect outcome.exit_code == 1 and outcome.stdout == "" and outcome.stderr.contains("folder")
+    expect read_file("i.wav") == "old" and read_file("scores/a.csv") == "old"
+  })
+}
+
 // A save syncs its file and then its folder, so the first two syncs are the sound's.
 test "only a failure after the sound is saved says that the sound was saved" with scenarios {
   good_syncs = each(0..4)
@@ -65,5 +75,16 @@ test "only a failure after the sound is saved says that the sound was saved" wit
     expect outcome.exit_code == 1
     expect outcome.stderr.contains("the sound was saved") == (good_syncs >= 2)
     if good_syncs >= 2 { expect read_file_bytes("i.wav") == new_sound }
+  })
+}
+
+test "a sound that went to a stream counts as saved when the score's file fails" with scenarios {
+  with_tool(() => {
+    write_old_files()
+    set_disk_fault(:error_after(0))
+    outcome = run_command("-l 20 -o /dev/null --score i.csv")
+    expect outcome.exit_code == 1
+    expect outcome.stderr.starts_with("duel: the sound was saved, but the score failed: ")
+    expect read_file("i.csv") == "old"
   })
 }

@@ -17,6 +17,12 @@ grep -q 'the sound was saved.*the disk is full' message
 test "$(wc -c < kept.wav)" -eq 3528044
 cmp kept.wav duel.wav
 
+# With no score, a reader that leaves early just ends the run quietly, by SIGPIPE.
+{ env --default-signal=PIPE "$PROGRAM" --length 20 --out - 2> message || echo $? > status; } |
+  head -c 1 > /dev/null
+test "$(cat status)" -eq 141
+test ! -s message
+
 # This score is longer than a pipe holds.
 { "$PROGRAM" -t 1000 -l 60 --score - --out long.wav 2> message || echo $? > status; } |
   head -c 1 > /dev/null

@@ -22,6 +22,9 @@ exits_with 2 --score link.csv
 cmp other.wav duel.wav
 cmp other.csv score.csv
 
+# What's printed is this very score of 368 blows.
+test "$(sha256sum < score.csv | cut -c 1-16)" = 900c7f0949d6d3f6
+
 # Over a rhythm too, asking for the score doesn't change the sound.
 exits_with 0 --rhythm "B.s|.sr|.s.|s.r" --tempo 160 --out plain.wav
 exits_with 0 --rhythm "B.s|.sr|.s.|s.r" --tempo 160 --out scored.wav --score scored.csv
