@@ -58,7 +58,7 @@ The owner has settled these.
 - When time is short the phrases get busier, and the right drummer's blows dent less.
 
 ### With a rhythm
-- The first phrase after the roll is a new motif: just the rhythm's notes, slammed.
+- Each new motif is just the rhythm's notes, slammed, and the first phrase after the roll is one.
 - Outside the motifs and the roll, the rhythm's notes have their written forces.
 - However short the time, the first phrase is bare, and the answer to a bare phrase adds just two
   notes, or one after the roll.
