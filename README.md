@@ -91,8 +91,8 @@ and falls again after it, most plainly in a slow or sparse contest. For a steadi
 smaller number.
 
 The thuds, the clinks, their echoes, the score and the commentary stay the same. The file still
-peaks 1 dB under full scale, so with less drone in it they can come out a few decibels louder. A
-hush takes about 70% longer to write.
+peaks 1 dB under full scale, so with less drone in it the drumming can come out a few decibels
+louder. A hush takes about 70% longer to write.
 
 ### The score
 
